@@ -1,0 +1,20 @@
+# Notes
+
+## Open questions
+SPEC.md leaves these open. Each says what the program does today.
+
+- **Which branch runs when several guards hold?** Any of them may. So "stops" covers every choice,
+  and "endless" means that some choice goes on forever. For if/else, write guards that don't overlap.
+- **Where does a loop start?** Anywhere. "Stops" covers all whole-number starting values, and a
+  repeating state may be one that the surrounding program never reaches.
+- **Is a loop that runs forever without repeating endless?** No. SPEC.md allows that verdict only
+  for values that return to themselves, so counting up forever is "unknown".
+
+## Rules that must always hold
+1. If I'm told that my loop stops, it does: from any whole numbers, whichever branches it takes.
+2. My loop is said to stop only when its certificate checks exactly for every branch.
+3. If I'm told that my loop is endless, I get whole numbers that really return to themselves.
+4. A search that finds nothing gives "unknown", and never counts as proof of either answer.
+5. The checker accepts every certificate that I'm given, as printed, without help from the solver.
+6. No number is ever rounded off or overflows, however large it is.
+7. The loop that's judged is the loop that I wrote. What can't be read exactly is refused.

@@ -1,0 +1,36 @@
+const names: List<Text> = ["x", "y", "z"]
+
+fn parsed(text: Str) -> Linear {
+  var input = scanner(text)
+  expression = read_expression(edit input, names)
+  input.expect_end()
+  expression
+}
+
+fn simplified(text: Str) -> Text {
+  expression_text(parsed(text), names) catch e { e.message }
+}
+
+expect simplified("x + 2*y - 3") == "x + 2*y - 3"
+expect simplified("x - y - z") == "x - y - z"
+expect simplified("x - (y - z)") == "x + z - y"
+expect simplified("1 + 2*3*(x - -1)*2") == "12*x + 13"
+expect simplified("--x - x") == "0"
+expect simplified("-x + 9") == "9 - x"
+expect simplified("-x - 9") == "-x - 9"
+expect simplified("99999999999999999999*x + x") == "100000000000000000000*x"
+
+expect simplified("x*y") == "a product of variables isn't linear"
+expect simplified("x / 2") == "division isn't linear"
+expect simplified("x % 2") == "division isn't linear"
+expect simplified("1.5") == "numbers must be whole"
+expect simplified("2x") == "write a product with `*`, as in 2*x"
+expect simplified("xy") == "`xy` isn't declared"
+expect simplified("x +") == "expected a number, a name or `(`"
+expect simplified("(".repeat(5000)) == "too many nested parentheses"
+
+test "an expression reads back as it was written" (coefficients: [Int; 3], constant: Int) {
+  expression = Linear { coefficients: coefficients.map(whole), constant: whole(constant) }
+  difference = parsed(expression_text(expression, names)).minus(expression)
+  expect difference.is_constant() and difference.constant.is_zero()
+}

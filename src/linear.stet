@@ -60,6 +60,9 @@ pub fn variable(position: Size) -> Linear {
   Linear { coefficients: List.filled(position, whole(0)) + [whole(1)], constant: whole(0) }
 }
 
+// The expressions that leave each of `count` variables as it is.
+pub fn identity(count: Size) -> List<Linear> { List.filled_by(count, at => variable(at)) }
+
 pub fn Linear.coefficient(self, position: Size) -> Integer {
   claim result.value() == item_value(@coefficients, position)
 

@@ -1,0 +1,133 @@
+// Reads a loop. README.md describes the format.
+import scan { Scanner }
+import ./linear { Linear, whole }
+import ./loops { Branch, Loop }
+import ./syntax { eat_keyword, expect_keyword, next_offset, read_expression }
+
+const keywords: List<Text> = ["variables", "while", "when", "and", "or", "true", "skip"]
+
+// A symbol comes before any other that it begins with, since they're tried in order.
+table Comparison | symbol: Str {
+  at_most        | "<="
+  less           | "<"
+  at_least       | ">="
+  greater        | ">"
+  doubled_equal  | "=="
+  equal          | "="
+}
+
+pub fn parse(text: Str) -> Loop {
+  var input = syntax.scanner(text)
+  variables = read_variables(edit input)
+  shared_guard = if eat_keyword(edit input, "while") {
+    read_guard(edit input, variables)
+  } else {
+    []
+  }
+
+  var branches = List<Branch>()
+  loop {
+    expect_keyword(edit input, "when")
+    guard = shared_guard + read_guard(edit input, variables)
+    input.expect_token(":")
+    branches.push(Branch { guard, update: read_update(edit input, variables) })
+    if input.skip_to_token() is none { return Loop { variables, branches } }
+  }
+}
+
+fn read_variables(edit input: Scanner) -> List<Text> {
+  expect_keyword(edit input, "variables")
+  var variables = List<Text>()
+  loop {
+    start = next_offset(edit input)
+    name = syntax.read_name(edit input)
+    if keywords.has(name) { fail input.error_at(start, "`{name}` can't name a variable") }
+    if variables.has(name) { fail input.error_at(start, "`{name}` is declared twice") }
+    variables.push(name)
+    if not input.eat_token(",") { return variables }
+  }
+}
+
+fn read_guard(edit input: Scanner, variables: [Text]) -> List<Linear> {
+  var guard = List<Linear>()
+  loop {
+    if not eat_keyword(edit input, "true") { guard.append(read_chain(edit input, variables)) }
+    start = next_offset(edit input)
+    if eat_keyword(edit input, "or") {
+      fail input.error_at(start, "in place of `or`, write a branch for each case")
+    }
+
+    if not eat_keyword(edit input, "and") { return guard }
+  }
+}
+
+// Reads one comparison, or a chain such as 0 <= i < n.
+fn read_chain(edit input: Scanner, variables: [Text]) -> List<Linear> {
+  var conditions = List<Linear>(), left = read_expression(edit input, variables)
+  while read_comparison(edit input) is some(comparison) {
+    right = read_expression(edit input, variables)
+    conditions.append(conditions_for(left, comparison, right))
+    left = right
+  }
+
+  if conditions.is_empty() { fail input.error("expected <, <=, =, >= or >") }
+  conditions
+}
+
+fn read_comparison(edit input: Scanner) -> Comparison? {
+  start = next_offset(edit input)
+  if input.eat("!=") {
+    fail input.error_at(start, "in place of `!=`, write one branch with < and one with >")
+  }
+
+  for comparison in Comparison.all {
+    if input.eat(comparison.symbol) { return comparison }
+  }
+
+  none
+}
+
+spec fn compares(left: Int, comparison: Comparison, right: Int) -> Bool {
+  match comparison {
+    :at_most => left <= right
+    :less => left < right
+    :at_least => left >= right
+    :greater => left > right
+    :equal | :doubled_equal => left == right
+  }
+}
+
+// Turns a comparison into expressions that are at least 0 exactly when it's true.
+fn conditions_for(left: Linear, comparison: Comparison, right: Linear) -> List<Linear> {
+  claim every state: linear.State {
+    loops.all_hold(result, state) == compares(left.value(state), comparison, right.value(state))
+  }
+
+  one = linear.constant(whole(1))
+  match comparison {
+    :at_most => [right.minus(left)]
+    :less => [right.minus(left).minus(one)]
+    :at_least => [left.minus(right)]
+    :greater => [left.minus(right).minus(one)]
+    :equal | :doubled_equal => [left.minus(right), right.minus(left)]
+  }
+}
+
+// A variable that isn't mentioned keeps its value.
+fn read_update(edit input: Scanner, variables: [Text]) -> List<Linear> {
+  var update = linear.identity(variables.size), updated = Set<Int>()
+  if eat_keyword(edit input, "skip") { return update }
+  loop {
+    start = next_offset(edit input)
+    target = syntax.read_known_name(edit input, variables)
+    name = variables[target]
+    if updated.has(target) { fail input.error_at(start, "`{name}` is updated twice") }
+    updated.add(target)
+    if not (input.eat("'") and input.eat_token("=")) {
+      fail input.error_at(start, "expected an update, as in {name}' = {name} + 1")
+    }
+
+    update[target] = read_expression(edit input, variables)
+    if not input.eat_token(",") { return update }
+  }
+}

@@ -1,0 +1,41 @@
+// Shows each branch as its guard's expressions and then its update's.
+fn described(text: Str) -> Text {
+  parsed = parse(text) catch e { return "{e.line}:{e.column}: {e.message}" }
+  parsed.branches
+    .map(branch => {
+      guard = branch.guard.map(each => syntax.expression_text(each, parsed.variables))
+      update = branch.update.map(each => syntax.expression_text(each, parsed.variables))
+      "{guard.join(", ")} -> {update.join(", ")}"
+    })
+    .join("; ")
+}
+
+fn with_x_and_y(text: Str) -> Text { described("variables x, y\n{text}") }
+
+expect with_x_and_y("when x > y: x' = x - y") == "x - y - 1 -> x - y, y"
+expect with_x_and_y("when x >= 1 and y <= 2: skip") == "x - 1, 2 - y -> x, y"
+expect with_x_and_y("when 0 <= x < y: y' = 0") == "x, y - x - 1 -> x, 0"
+expect with_x_and_y("when x = 1 and y == x: skip") == "x - 1, 1 - x, y - x, x - y -> x, y"
+expect with_x_and_y("when true: y' = x, x' = y") == " -> y, x"
+
+expect with_x_and_y("while x >= 0 # shared\r\nwhen y >= 0:\n  x' = 1\nwhen true: skip\n")
+  == "x, y -> 1, y; x -> x, y"
+
+expect described("") == "1:1: expected `variables`"
+expect described("variables x, x") == "1:14: `x` is declared twice"
+expect described("variables when x > 0: skip") == "1:11: `when` can't name a variable"
+expect with_x_and_y("") == "2:1: expected `when`"
+expect with_x_and_y("when z > 0: skip") == "2:6: `z` isn't declared"
+expect with_x_and_y("when x: skip") == "2:7: expected <, <=, =, >= or >"
+expect with_x_and_y("when x => 0: skip") == "2:9: expected a number, a name or `(`"
+
+expect with_x_and_y("when x != 0: skip")
+  == "2:8: in place of `!=`, write one branch with < and one with >"
+
+expect with_x_and_y("when x > 0 or y > 0: skip")
+  == "2:12: in place of `or`, write a branch for each case"
+
+expect with_x_and_y("when true: x = 1") == "2:12: expected an update, as in x' = x + 1"
+expect with_x_and_y("when true: x' = 1, x' = 2") == "2:20: `x` is updated twice"
+expect with_x_and_y("when true: x' = 1 y' = 2") == "2:19: expected `when`"
+expect with_x_and_y("when true: x' = 1, y' = x'") == "2:26: expected `when`"

@@ -1,0 +1,17 @@
+// What a loop is, and what it means for it to run.
+import ./linear { Linear, State }
+
+// A guarded update. It can run when every expression of its guard is at least 0, and then each
+// variable takes the value of its own expression in the update, all at once.
+pub data Branch { guard: List<Linear>, update: List<Linear> }
+
+// Each pass takes any one branch that can run. The loop stops when none can.
+pub data Loop { variables: List<Text>, branches: List<Branch> }
+
+pub spec fn all_hold(conditions: [Linear], state: State) -> Bool {
+  every condition in conditions { condition.value(state) >= 0 }
+}
+
+pub spec fn Branch.can_run(self, state: State) -> Bool { all_hold(@guard, state) }
+
+pub spec fn Branch.after(self, state: State) -> State { linear.values_of(@update, state) }

@@ -161,6 +161,20 @@ pub fn Linear.evaluate(self, values: [Integer]) -> Integer {
   total
 }
 
+pub proof fn at_least_its_constant(expression: Linear, state: State) {
+  require every coefficient in expression.coefficients { coefficient.value() >= 0 }
+  require every value in state.values { value >= 0 }
+  claim expression.value(state) >= expression.constant.value()
+
+  no_negative_terms(expression.coefficients, state, expression.coefficients.size)
+}
+
+proof fn no_negative_terms(coefficients: [Integer], state: State, count: Int) {
+  require every coefficient in coefficients { coefficient.value() >= 0 }
+  require every value in state.values { value >= 0 }
+  claim terms_value(coefficients, state, count) >= 0
+}
+
 proof fn zero_terms(coefficients: [Integer], state: State, count: Int) {
   claim if every coefficient in coefficients { coefficient.value() == 0 } {
     terms_value(coefficients, state, count) == 0

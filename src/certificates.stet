@@ -1,0 +1,24 @@
+// The evidence that passes from the solver to the checker. Nothing here is trusted until it's
+// checked.
+import big { Integer }
+import ./linear { Linear }
+
+// Says that `scale` times some quantity is `sum`, whose variables stand for a branch's conditions.
+// Each condition is at least 0, so if no multiple is negative, the sum is at least its constant.
+pub data Equation { scale: Integer, sum: Linear }
+
+// A further condition, which follows from the earlier ones because the variables are whole numbers.
+pub data Lemma { condition: Linear, equation: Equation }
+
+// The equations that show how a branch lowers a score. The last drop is that score's, and is at
+// least 1. Those before it are the earlier scores', and are at least 0. `bound` shows that the
+// score was at least 0.
+pub data Descent { drops: List<Equation>, bound: Equation }
+
+// `never_runs` shows that the branch's conditions would make 0 at least 1.
+pub type Argument = never_runs(Equation) | lowers(Descent)
+
+pub data BranchProof { lemmas: List<Lemma>, argument: Argument }
+
+// An ordered list of scores, and a proof for each of the loop's branches, in their order.
+pub data Ranking { scores: List<Linear>, proofs: List<BranchProof> }

@@ -15,3 +15,11 @@ pub spec fn all_hold(conditions: [Linear], state: State) -> Bool {
 pub spec fn Branch.can_run(self, state: State) -> Bool { all_hold(@guard, state) }
 
 pub spec fn Branch.after(self, state: State) -> State { linear.values_of(@update, state) }
+
+// One pass of the loop can lead from the first state to the second.
+pub spec fn Loop.can_pass(self, before: State, after: State) -> Bool {
+  any branch in @branches { branch.can_run(before) and after == branch.after(before) }
+}
+
+// A number of passes, which has no limit, unlike the Int of an `any` or an `every`.
+pub spec data Passes { count: Int }

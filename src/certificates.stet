@@ -22,3 +22,11 @@ pub data BranchProof { lemmas: List<Lemma>, argument: Argument }
 
 // An ordered list of scores, and a proof for each of the loop's branches, in their order.
 pub data Ranking { scores: List<Linear>, proofs: List<BranchProof> }
+
+// The position of the branch that's taken, and the values that it leaves in the variables.
+pub data Pass { branch: Size, values: List<Integer> }
+
+// Passes that lead from some values back to the same ones.
+pub data Cycle { start: List<Integer>, passes: List<Pass> }
+
+pub type Certificate = stops(Ranking) | endless(Cycle)

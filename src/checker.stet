@@ -1,11 +1,18 @@
 // Decides whether a certificate is right, by multiplying out its equations. It searches for
 // nothing, and imports none of the solver.
-import ./certificates { BranchProof, Descent, Equation, Ranking }
-import ./linear { Linear, State, whole }
+import big { Integer }
+import ./certificates { BranchProof, Certificate, Cycle, Descent, Equation, Pass, Ranking }
+import ./linear { Linear, State, state_of, whole }
 import ./loops { Branch, Loop, all_hold }
 
 // Why a certificate is rejected. Positions count from 0.
-pub type Flaw = wrong_branch_count | in_branch(branch: Size, BranchFlaw)
+pub type Flaw =
+  | wrong_branch_count
+  | in_branch(branch: Size, BranchFlaw)
+  | wrong_value_count
+  | no_passes
+  | in_pass(pass: Size, PassFlaw)
+  | no_return
 
 pub type BranchFlaw = no_such_score | bad_equation(Quantity, EquationFlaw)
 
@@ -18,6 +25,12 @@ pub table EquationFlaw | message: Str {
   negative_multiple    | "subtracts a condition"
   small_constant       | "has too small a constant"
   unequal_sides        | "has sides that aren't equal"
+}
+
+pub table PassFlaw | message: Str {
+  no_such_branch   | "takes a branch that the loop doesn't have"
+  guard_fails      | "takes a branch whose guard is false"
+  wrong_values     | "doesn't give the values that are listed"
 }
 
 // In going from one state to the next, the score at `level` falls from at least 0, and no earlier
@@ -51,7 +64,38 @@ pub spec fn ranks(ranking: Ranking, subject: Loop) -> Bool {
   }
 }
 
-pub fn check_ranking(subject: Loop, ranking: Ranking) {
+// The cycle's state after some of its passes.
+pub spec fn state_in(cycle: Cycle, count: Int) -> State {
+  state_of(
+    if 1 <= count <= cycle.passes.size { cycle.passes[count - 1].values } else { cycle.start }
+  )
+}
+
+pub spec fn repeats(cycle: Cycle, subject: Loop) -> Bool {
+  cycle.passes.size > 0
+    and state_in(cycle, cycle.passes.size) == state_in(cycle, 0)
+    and every at in 0..cycle.passes.size {
+      subject.can_pass(state_in(cycle, at), state_in(cycle, at + 1))
+    }
+}
+
+pub spec fn certifies(certificate: Certificate, subject: Loop) -> Bool {
+  match certificate {
+    :stops(ranking) => ranks(ranking, subject)
+    :endless(cycle) => repeats(cycle, subject)
+  }
+}
+
+pub fn verify(subject: Loop, certificate: Certificate) {
+  claim if succeeds { certifies(certificate, subject) }
+
+  match certificate {
+    :stops(ranking) => check_ranking(subject, ranking)
+    :endless(cycle) => check_cycle(subject, cycle)
+  }
+}
+
+fn check_ranking(subject: Loop, ranking: Ranking) {
   claim if succeeds { ranks(ranking, subject) }
 
   if ranking.proofs.size != subject.branches.size { fail Flaw.wrong_branch_count }
@@ -150,4 +194,31 @@ fn check_at_least(conditions: [Linear], quantity: Linear, least: u8, equation: E
     linear.at_least_its_constant(sum, linear.values_of(conditions, state))
     prove scale.value() * quantity.value(state) > scale.value() * (least - 1)
   }
+}
+
+fn check_cycle(subject: Loop, cycle: Cycle) {
+  claim if succeeds { repeats(cycle, subject) }
+
+  if cycle.start.size != subject.variables.size { fail Flaw.wrong_value_count }
+  if cycle.passes.is_empty() { fail Flaw.no_passes }
+  var values = cycle.start
+  for at, pass in cycle.passes {
+    invariant state_of(values) == state_in(cycle, at)
+    invariant every done in 0..at {
+      subject.can_pass(state_in(cycle, done), state_in(cycle, done + 1))
+    }
+
+    check_pass(subject, values, pass) catch flaw { fail Flaw.in_pass(at, flaw) }
+    values = pass.values
+  }
+
+  if values != cycle.start { fail Flaw.no_return }
+}
+
+fn check_pass(subject: Loop, before: [Integer], pass: Pass) {
+  claim if succeeds { subject.can_pass(state_of(before), state_of(pass.values)) }
+
+  branch = subject.branches.get(pass.branch) else fail PassFlaw.no_such_branch
+  if not branch.allows(before) { fail PassFlaw.guard_fails }
+  if branch.apply(before) != pass.values { fail PassFlaw.wrong_values }
 }

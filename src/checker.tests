@@ -70,3 +70,24 @@ test "a lemma is checked before it's used" {
     :bad_equation(:condition(2), :unequal_sides),
   )
 }
+
+fn check_counter(start: [Int], passes: [(Size, Int)]) {
+  counter = loop_text.parse("variables x when x < 1: x' = x + 1 when x >= 1: x' = 0")
+  cycle = Cycle {
+    start: start.map(whole),
+    passes: passes.map(((branch, value)) => Pass { branch, values: [whole(value)] }),
+  }
+
+  verify(counter, :endless(cycle))
+}
+
+test "a cycle has to take real passes, and return" {
+  check_counter([0], [(0, 1), (1, 0)])
+  expect check_counter([0], []) fails :no_passes
+  expect check_counter([0], [(0, 1)]) fails :no_return
+  expect check_counter([-1], [(0, 0), (0, 1), (1, 0)]) fails :no_return
+  expect check_counter([], [(0, 1), (1, 0)]) fails :wrong_value_count
+  expect check_counter([0], [(0, 1), (2, 0)]) fails :in_pass(1, :no_such_branch)
+  expect check_counter([0], [(1, 0)]) fails :in_pass(0, :guard_fails)
+  expect check_counter([0], [(0, 0)]) fails :in_pass(0, :wrong_values)
+}

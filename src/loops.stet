@@ -1,5 +1,6 @@
 // What a loop is, and what it means for it to run.
-import ./linear { Linear, State }
+import big { Integer }
+import ./linear { Linear, State, state_of }
 
 // A guarded update. It can run when every expression of its guard is at least 0, and then each
 // variable takes the value of its own expression in the update, all at once.
@@ -23,3 +24,19 @@ pub spec fn Loop.can_pass(self, before: State, after: State) -> Bool {
 
 // A number of passes, which has no limit, unlike the Int of an `any` or an `every`.
 pub spec data Passes { count: Int }
+
+pub fn Branch.allows(self, values: [Integer]) -> Bool {
+  claim result == @can_run(state_of(values))
+
+  for condition in @guard {
+    if condition.evaluate(values).sign() < 0 { return false }
+  }
+
+  true
+}
+
+pub fn Branch.apply(self, values: [Integer]) -> List<Integer> {
+  claim state_of(result) == @after(state_of(values))
+
+  @update.map(expression => expression.evaluate(values))
+}

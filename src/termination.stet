@@ -1,6 +1,7 @@
-// The proof that a ranking which the checker accepts leaves no way to run forever.
-import ./certificates { Ranking }
-import ./checker { descends, level_of, ranks }
+// The proofs that an accepted ranking leaves no way to run forever, and an accepted cycle gives
+// one.
+import ./certificates { Cycle, Ranking }
+import ./checker { descends, level_of, ranks, repeats, state_in }
 import ./linear { Linear, State }
 import ./loops { Loop, Passes }
 
@@ -14,6 +15,15 @@ pub proof fn ranked_loops_stop(subject: Loop, ranking: Ranking, states: fn(Int) 
   last = Passes { count: end_of_descent(ranking.scores, states, 0, 0) }
   every_pass_descends(subject, ranking, states(last.count), states(last.count + 1))
   prove not subject.can_pass(states(last.count), states(last.count + 1))
+}
+
+// After any number of passes around the cycle, the loop can take the next one.
+pub proof fn cycles_never_stop(subject: Loop, cycle: Cycle, passes: Passes) {
+  require repeats(cycle, subject), passes.count >= 0
+  claim subject.can_pass(
+    state_in(cycle, passes.count % cycle.passes.size),
+    state_in(cycle, (passes.count + 1) % cycle.passes.size),
+  )
 }
 
 proof fn every_pass_descends(subject: Loop, ranking: Ranking, before: State, after: State) {

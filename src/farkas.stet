@@ -1,0 +1,111 @@
+// Farkas' lemma: conditions that can hold imply that a quantity is at least 0 exactly when it's a
+// sum of multiples of them and a constant, none negative. Matching the two sides variable by
+// variable gives linear equations in the multiples, and in the quantity's own coefficients if those
+// are unknown too.
+import big { Integer }
+import ./certificates { Equation }
+import ./division { common_divisor, floor_div }
+import ./linear { Linear, whole }
+import ./loops { Branch }
+import ./simplex
+
+// A linear program that's being built. Its unknowns are fractions that are at least 0.
+type Program { costs: List<u8> = [], conditions: List<Linear> = [] }
+
+// An expression in the loop's variables, whose numbers are expressions in a Program's unknowns.
+type Template { coefficients: List<Linear>, constant: Linear }
+
+fn Program.new_unknown(edit self, cost: u8) -> Linear {
+  @costs.push(cost)
+  linear.variable(@costs.size - 1)
+}
+
+// The sum of `unknowns[i] * expressions[i]`.
+fn weighted_sum(unknowns: [Linear], expressions: [Linear], width: Size) -> Template {
+  var total = Template { coefficients: List.filled(width, linear.zero()), constant: linear.zero() }
+  for at, expression in expressions {
+    total.constant = total.constant.plus_multiple(expression.constant, unknowns[at])
+    for variable, factor in expression.coefficients {
+      if factor.is_zero() { continue }
+      total.coefficients[variable] =
+        total.coefficients[variable].plus_multiple(factor, unknowns[at])
+    }
+  }
+
+  total
+}
+
+// Adds an unknown multiple of each condition, and equations that give their sum the same
+// coefficients as the quantity. Returns the constant that's left over, which bounds the quantity.
+fn Program.bound_below(edit self, conditions: [Linear], quantity: Template) -> Linear {
+  var multiples = List<Linear>()
+  for _ in conditions { multiples.push(@new_unknown(0)) }
+  sum = weighted_sum(multiples, conditions, quantity.coefficients.size)
+  for at, coefficient in quantity.coefficients {
+    difference = coefficient.minus(sum.coefficients[at])
+    @conditions.extend([difference, difference.times(whole(-1))])
+  }
+
+  quantity.constant.minus(sum.constant)
+}
+
+// Returns an equation that bounds the quantity by `least`, or else as near to that as any can.
+// Returns none if the conditions let the quantity fall without limit.
+pub fn best_bound(conditions: [Linear], quantity: Linear, least: u8) -> Equation? {
+  width =
+    max(quantity.coefficients.size, conditions.map(each => each.coefficients.size).max() else 0)
+  var program = Program {}
+  known = weighted_sum([linear.constant(whole(1))], [quantity], width)
+  bound = program.bound_below(conditions, known)
+  missing = program.new_unknown(1)
+  program.conditions.push(bound.plus(missing).minus(linear.constant(whole(least))))
+
+  found = try simplex.minimize(program.costs, program.conditions)
+  multiples = Linear { coefficients: found.numerators[..conditions.size], constant: whole(0) }
+  left_over = quantity.times(found.denominator).minus(multiples.substitute(conditions))
+  Equation { scale: found.denominator, sum: Linear { ..multiples, constant: left_over.constant } }
+}
+
+// The least whole number that the equation allows its quantity to be.
+pub fn least_value(equation: Equation) -> Integer {
+  floor_div(equation.sum.constant.neg(), equation.scale).neg()
+}
+
+pub fn show_at_least(conditions: [Linear], quantity: Linear, least: u8) -> Equation? {
+  equation = try best_bound(conditions, quantity, least)
+  if least_value(equation).compare(whole(least)) >= 0 { equation } else { none }
+}
+
+// Solves for a score that's bounded below and falls in each `lowering` branch, and doesn't rise in
+// any of the `others`. It prefers small coefficients, and leaves the constant at 0. The lemma only
+// finds every such score if each guard can hold.
+pub fn find_score(width: Size, lowering: [Branch], others: [Branch]) -> Linear? {
+  // A coefficient may be negative, so it's the difference of two unknowns.
+  var program = Program {}, coefficients = List<Linear>()
+  for _ in 0..width {
+    positive_part = program.new_unknown(1)
+    coefficients.push(positive_part.minus(program.new_unknown(1)))
+  }
+
+  score = Template { coefficients, constant: linear.zero() }
+  for branch in lowering {
+    // Any bound will do, since a constant can lift it.
+    _ = program.bound_below(branch.guard, score)
+    program.require_drop(score, branch, 1)
+  }
+
+  for branch in others { program.require_drop(score, branch, 0) }
+
+  found = try simplex.minimize(program.costs, program.conditions)
+  numbers = score.coefficients.map(each => each.evaluate(found.numerators))
+  divisor = common_divisor(whole(0), numbers)
+  if divisor.is_zero() { return linear.zero() }
+  Linear { coefficients: numbers.map(number => floor_div(number, divisor)), constant: whole(0) }
+}
+
+fn Program.require_drop(edit self, score: Template, branch: Branch, least: u8) {
+  width = score.coefficients.size
+  changes = List.filled_by(width, at => linear.variable(at).minus(branch.update[at]))
+  bound = @bound_below(branch.guard, weighted_sum(score.coefficients, changes, width))
+  @conditions.push(bound.minus(linear.constant(whole(least))))
+}

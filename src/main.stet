@@ -4,11 +4,13 @@ import io
 import system
 import ./loop_text
 import ./loops { Loop }
+import ./solver
 import ./verdicts { Report }
 
 // Proves that a loop stops, or that it's endless. A file named - is standard input.
 // Exit codes: 0 stops, 1 endless, 2 bad input, 3 unknown, 4 certificate rejected.
 type Command =
+  | prove(loop_file: cli.FileOrDash)  // search for a certificate, and print it
   | check(loop_file: cli.FileOrDash, certificate: cli.FileOrDash)  // verify a certificate
 
 Command is cli.Cli
@@ -30,6 +32,7 @@ fn read_loop(file: cli.FileOrDash) -> Loop {
 
 fn run(command: Command) -> Report {
   match command {
+    :prove(loop_file) => solver.solve(read_loop(loop_file))
     :check(loop_file, certificate) => {
       if loop_file.file() is none and certificate.file() is none {
         fail BadInput { message: "only one of the files can be standard input" }

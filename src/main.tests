@@ -37,6 +37,27 @@ fn refused(reason: Str) -> CommandResult {
   CommandResult { exit_code: 2, stderr: "loopstop: {reason}\n" }
 }
 
+test "prove prints a certificate" with scenarios {
+  with_tool(() => {
+    expect run_command("prove countdown") == CommandResult { stdout: countdown_certificate }
+  })
+}
+
+test "a loop that has no score is unknown, whether it stops or not" with scenarios {
+  source = each("when x > 0: x' = x + 1", "when x > 0: x' = x + y, y' = y - 1")
+  stdout = """
+    unknown
+
+    No score was found for branch 1.
+    This shows neither that the loop stops nor that it's endless.
+
+    """
+  with_tool(() => {
+    expect run_command("prove -", input: "variables x, y {source}")
+      == CommandResult { exit_code: 3, stdout }
+  })
+}
+
 test "check accepts a right certificate of either kind" with scenarios {
   with_tool(() => {
     expect run_command("check countdown -", input: countdown_certificate)

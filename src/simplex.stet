@@ -127,7 +127,8 @@ fn Tableau.solution(self) -> Solution {
   for row in @rows {
     if row.label >= @columns.size { continue }
     needed = floor_div(row.denominator, common_divisor(row.denominator, [row.expression.constant]))
-    denominator = denominator.mul(floor_div(needed, common_divisor(needed, [denominator])))
+    shared = common_divisor(needed, [denominator])
+    denominator = denominator.mul(floor_div(needed, shared))
   }
 
   var numerators = List.filled(@columns.size, whole(0))

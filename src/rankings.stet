@@ -1,0 +1,64 @@
+// Searches for scores that show that a loop stops. What it finds is only a proposal.
+import ./certificates { Argument, BranchProof, Descent, Equation, Ranking }
+import ./farkas { show_at_least }
+import ./linear { Linear, whole }
+import ./loops { Branch, Loop }
+
+// `unranked` has the positions of the branches that no score was found for.
+pub type Outcome = ranked(Ranking) | unranked(List<Int>)
+
+// A branch, and what has been shown of it so far.
+type Case { branch: Branch, drops: List<Equation> = [], argument: Argument? }
+
+pub fn search(subject: Loop) -> Outcome {
+  var cases = subject.branches.map(branch => Case(branch)), scores = List<Linear>()
+  loop {
+    open = List.filled_by(cases.size, at => at).filter(at => cases[at].argument is none)
+    if open.is_empty() {
+      return :ranked(Ranking { scores, proofs: cases.map(case => case.finished_proof()) })
+    }
+
+    branches = open.map(at => cases[at].branch)
+    slope = next_score(subject.variables.size, branches) else return :unranked(open)
+    score = lifted(slope, branches)
+    for at in open { cases[at].add_score(score) }
+    scores.push(score)
+  }
+}
+
+fn Case.new(branch: Branch) -> Case {
+  contradiction = show_at_least(branch.guard, linear.zero(), 1)
+  Case { branch, argument: contradiction.map(equation => Argument.never_runs(equation)) }
+}
+
+fn Case.add_score(edit self, score: Linear) {
+  if show_drop(@branch, score, 1) is some(drop)
+      and show_at_least(@branch.guard, score, 0) is some(bound) {
+    @argument = :lowers(Descent { drops: @drops + [drop], bound })
+  } else {
+    @drops.push(show_drop(@branch, score, 0) else panic("no open branch raises a new score"))
+  }
+}
+
+fn Case.finished_proof(self) -> BranchProof {
+  BranchProof { lemmas: [], argument: @argument else panic("no branch is open") }
+}
+
+fn show_drop(branch: Branch, score: Linear, least: u8) -> Equation? {
+  show_at_least(branch.guard, score.minus(score.substitute(branch.update)), least)
+}
+
+// Adds a constant that makes the score at least 0 in every branch that it falls and is bounded in.
+fn lifted(score: Linear, branches: [Branch]) -> Linear {
+  var lift = whole(0)
+  for branch in branches {
+    if show_drop(branch, score, 1) is none { continue }
+    bound = farkas.best_bound(branch.guard, score, 0) else continue
+    needed = farkas.least_value(bound).neg()
+    if needed.compare(lift) > 0 { lift = needed }
+  }
+
+  score.plus(linear.constant(lift))
+}
+
+fn next_score(width: Size, branches: [Branch]) -> Linear? { farkas.find_score(width, branches, []) }

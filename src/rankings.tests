@@ -1,0 +1,25 @@
+import ./checker
+import ./loop_text
+import ./syntax
+
+// The scores that were found and passed the checker, or else the positions of the branches left.
+fn scores_for(branches: Str) -> Text {
+  subject = loop_text.parse("variables x, y, z {branches}")
+  match search(subject) {
+    :ranked(ranking) => {
+      checker.verify(subject, :stops(ranking))
+      ranking.scores.map(score => syntax.expression_text(score, subject.variables)).join(", ")
+    }
+    :unranked(open) => "none for {open}"
+  }
+}
+
+expect scores_for("when x < 10: x' = x + 1") == "9 - x"
+expect scores_for("when x > -5: x' = x - 3") == "x + 4"
+expect scores_for("when x > 0: x' = 10 - 2*x") == "none for [0]"
+expect scores_for("while x > 0 and y > 0 when x > y: x' = x - y when y > x: y' = y - x") == "x + y"
+expect scores_for("when x > 0: x' = x + 1") == "none for [0]"
+
+// A branch that can't run needs no score, and doesn't get in the way of one.
+expect scores_for("when x > 0 and x < 0: skip") == ""
+expect scores_for("when y > 0 and y < 0: x' = x + 1 when x > 0: x' = x - 1") == "x"

@@ -1,0 +1,38 @@
+// Runs the searches, and has the checker judge what they find, as the text that will be printed.
+import ./certificate_text
+import ./certificates { Certificate }
+import ./loops { Loop }
+import ./rankings
+import ./verdicts { Report, supports }
+
+pub fn solve(subject: Loop) -> Report {
+  claim result.verdict == :unknown
+    or supports(certificate_text.parse(subject, result.text), result.verdict, subject)
+
+  match rankings.search(subject) {
+    :ranked(ranking) => certified(subject, :stops(ranking))
+    :unranked(open) => unknown(open)
+  }
+}
+
+fn certified(subject: Loop, certificate: Certificate) -> Report {
+  claim supports(certificate_text.parse(subject, result.text), result.verdict, subject)
+
+  text = certificate_text.write(subject, certificate)
+  judgment = verdicts.judge(subject, text)
+  if judgment.verdict == :rejected { panic("the solver's own certificate was {judgment.text}") }
+  Report { verdict: judgment.verdict, text }
+}
+
+fn unknown(open: [Int]) -> Report {
+  claim result.verdict == :unknown
+
+  branches = if open.size == 1 { "branch" } else { "branches" }
+  text = """
+    unknown
+
+    No score was found for {branches} {open.map(position => "{position + 1}").join(", ")}.
+    This shows neither that the loop stops nor that it's endless.
+    """
+  Report { verdict: :unknown, text }
+}

@@ -1,10 +1,12 @@
-// Searches for scores that show that a loop stops. What it finds is only a proposal.
+// Searches for an ordered list of scores that shows that a loop stops. Each score settles the
+// branches that lower it, and the next is sought for the rest. What's found is only a proposal.
 import ./certificates { Argument, BranchProof, Descent, Equation, Ranking }
 import ./farkas { show_at_least }
 import ./linear { Linear, whole }
 import ./loops { Branch, Loop }
 
-// `unranked` has the positions of the branches that no score was found for.
+// `unranked` has the positions of the branches that no score was found for. The others can each be
+// taken only so many times, so a cycle is made of these.
 pub type Outcome = ranked(Ranking) | unranked(List<Int>)
 
 // A branch, and what has been shown of it so far.
@@ -61,4 +63,14 @@ fn lifted(score: Linear, branches: [Branch]) -> Linear {
   score.plus(linear.constant(lift))
 }
 
-fn next_score(width: Size, branches: [Branch]) -> Linear? { farkas.find_score(width, branches, []) }
+// Tries for one score that every branch lowers, and else for one that some branch lowers and none
+// raises. Setting that branch aside only makes the rest easier, so no choice here has to be undone.
+fn next_score(width: Size, branches: [Branch]) -> Linear? {
+  if farkas.find_score(width, branches, []) is some(score) { return score }
+  for at in 0..branches.size {
+    others = branches[..at] + branches[at + 1..]
+    if farkas.find_score(width, branches[at..at + 1], others) is some(score) { return score }
+  }
+
+  none
+}

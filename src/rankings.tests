@@ -23,3 +23,20 @@ expect scores_for("when x > 0: x' = x + 1") == "none for [0]"
 // A branch that can't run needs no score, and doesn't get in the way of one.
 expect scores_for("when x > 0 and x < 0: skip") == ""
 expect scores_for("when y > 0 and y < 0: x' = x + 1 when x > 0: x' = x - 1") == "x"
+
+// Where one score fails, an ordered list is tried, whatever the order of the branches.
+expect scores_for("when x > 0: x' = x - 1, y' = z when y > 0: y' = y - 1") == "x, y"
+expect scores_for("when y > 0: y' = y - 1 when x > 0: x' = x - 1, y' = z") == "x, y"
+
+expect scores_for("when x < z and y < x: y' = y + 1 when x < z and y >= x: x' = x + 1, y' = 0")
+  == "z - x, x - y"
+
+expect scores_for(
+  "when z > 0: z' = z - 1 when y > 0: y' = y - 1, z' = 2*z when x > 0: x' = x - 1, y' = z"
+) == "x, y, z"
+
+// Each of these branches stops by itself, but they can take turns forever.
+expect scores_for("when x > 0: x' = x - 1, y' = y + 1 when y > 0: y' = y - 1, x' = x + 1")
+  == "none for [0, 1]"
+
+expect scores_for("when x > 0: x' = x - 1 when y > 0: y' = y + 1") == "none for [1]"

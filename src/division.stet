@@ -6,6 +6,8 @@ pub fn floor_div(number: Integer, divisor: Integer) -> Integer {
   (number.div_rem_floor(divisor) else panic("divided by 0")).quotient
 }
 
+pub fn gcd(a: Integer, b: Integer) -> Integer { a.magnitude.gcd(b.magnitude).to_integer() }
+
 // The greatest divisor of `first` and all the others. It's 0 only if they all are.
 pub fn common_divisor(first: Integer, others: [Integer]) -> Integer {
   one = whole(1).magnitude

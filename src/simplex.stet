@@ -4,7 +4,7 @@
 // broken condition at the least added cost, until none is broken or one can't be mended. Bland's
 // rule breaks ties, which keeps the pivots from going in circles.
 import big { Integer }
-import ./division { common_divisor, floor_div }
+import ./division { common_divisor, floor_div, gcd }
 import ./linear { Linear, whole }
 
 // Fractions in their lowest terms, over one positive denominator.
@@ -108,8 +108,7 @@ fn Row.replace_column(edit self, column: Size, solved: Row) {
 
   @expression.constant = @expression.constant.add(factor.mul(solved.expression.constant))
 
-  divisor =
-    common_divisor(common_divisor(@denominator, [@expression.constant]), @expression.coefficients)
+  divisor = common_divisor(gcd(@denominator, @expression.constant), @expression.coefficients)
   if divisor != whole(1) { @change_each(number => floor_div(number, divisor)) }
 }
 
@@ -126,9 +125,8 @@ fn Tableau.solution(self) -> Solution {
   var denominator = whole(1)
   for row in @rows {
     if row.label >= @columns.size { continue }
-    needed = floor_div(row.denominator, common_divisor(row.denominator, [row.expression.constant]))
-    shared = common_divisor(needed, [denominator])
-    denominator = denominator.mul(floor_div(needed, shared))
+    needed = floor_div(row.denominator, gcd(row.denominator, row.expression.constant))
+    denominator = denominator.mul(floor_div(needed, gcd(needed, denominator)))
   }
 
   var numerators = List.filled(@columns.size, whole(0))

@@ -1,6 +1,6 @@
 // Division and common divisors, which the solver needs and the checker doesn't.
 import big { Integer }
-import ./linear { whole }
+import ./linear { Linear, whole }
 
 pub fn floor_div(number: Integer, divisor: Integer) -> Integer {
   (number.div_rem_floor(divisor) else panic("divided by 0")).quotient
@@ -18,6 +18,17 @@ pub fn common_divisor(first: Integer, others: [Integer]) -> Integer {
   }
 
   divisor.to_integer()
+}
+
+// Divides a condition by the common divisor of its coefficients, and rounds its constant down. The
+// same whole numbers meet it, but fewer fractions do: 2*x - 1 >= 0 becomes x - 1 >= 0.
+pub fn rounded(condition: Linear) -> Linear {
+  divisor = common_divisor(whole(0), condition.coefficients)
+  if divisor.is_zero() { return condition }
+  Linear {
+    coefficients: condition.coefficients.map(number => floor_div(number, divisor)),
+    constant: floor_div(condition.constant, divisor),
+  }
 }
 
 expect floor_div(whole(-7), whole(2)) == whole(-4)

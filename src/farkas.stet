@@ -4,7 +4,7 @@
 // are unknown too.
 import big { Integer }
 import ./certificates { Equation }
-import ./division { common_divisor, floor_div }
+import ./division { floor_div, rounded }
 import ./linear { Linear, whole }
 import ./loops { Branch }
 import ./simplex
@@ -98,9 +98,7 @@ pub fn find_score(width: Size, lowering: [Branch], others: [Branch]) -> Linear? 
 
   found = try simplex.minimize(program.costs, program.conditions)
   numbers = score.coefficients.map(each => each.evaluate(found.numerators))
-  divisor = common_divisor(whole(0), numbers)
-  if divisor.is_zero() { return linear.zero() }
-  Linear { coefficients: numbers.map(number => floor_div(number, divisor)), constant: whole(0) }
+  rounded(Linear { coefficients: numbers, constant: whole(0) })
 }
 
 fn Program.require_drop(edit self, score: Template, branch: Branch, least: u8) {

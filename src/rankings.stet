@@ -1,6 +1,7 @@
 // Searches for an ordered list of scores that shows that a loop stops. Each score settles the
 // branches that lower it, and the next is sought for the rest. What's found is only a proposal.
-import ./certificates { Argument, BranchProof, Descent, Equation, Ranking }
+import ./certificates { Argument, BranchProof, Descent, Equation, Lemma, Ranking }
+import ./division
 import ./farkas { show_at_least }
 import ./linear { Linear, whole }
 import ./loops { Branch, Loop }
@@ -9,8 +10,8 @@ import ./loops { Branch, Loop }
 // taken only so many times, so a cycle is made of these.
 pub type Outcome = ranked(Ranking) | unranked(List<Int>)
 
-// A branch, and what has been shown of it so far.
-type Case { branch: Branch, drops: List<Equation> = [], argument: Argument? }
+// A branch, and what has been shown of it so far. Its guard ends with the lemmas' conditions.
+type Case { branch: Branch, lemmas: List<Lemma>, drops: List<Equation> = [], argument: Argument? }
 
 pub fn search(subject: Loop) -> Outcome {
   var cases = subject.branches.map(branch => Case(branch)), scores = List<Linear>()
@@ -29,8 +30,23 @@ pub fn search(subject: Loop) -> Outcome {
 }
 
 fn Case.new(branch: Branch) -> Case {
-  contradiction = show_at_least(branch.guard, linear.zero(), 1)
-  Case { branch, argument: contradiction.map(equation => Argument.never_runs(equation)) }
+  var guard = branch.guard, lemmas = List<Lemma>()
+  for original in branch.guard {
+    // Farkas' lemma allows fractions, so it's given what rounding adds to each condition.
+    condition = division.rounded(original)
+    equation = show_at_least(guard, condition, 0) else panic("rounding loses no whole numbers")
+    if equation.sum.constant.negative {  // Otherwise it holds of fractions too, and adds nothing.
+      lemmas.push(Lemma { condition, equation })
+      guard.push(condition)
+    }
+  }
+
+  contradiction = show_at_least(guard, linear.zero(), 1)
+  Case {
+    branch: Branch { ..branch, guard },
+    lemmas,
+    argument: contradiction.map(equation => Argument.never_runs(equation)),
+  }
 }
 
 fn Case.add_score(edit self, score: Linear) {
@@ -43,7 +59,7 @@ fn Case.add_score(edit self, score: Linear) {
 }
 
 fn Case.finished_proof(self) -> BranchProof {
-  BranchProof { lemmas: [], argument: @argument else panic("no branch is open") }
+  BranchProof { lemmas: @lemmas, argument: @argument else panic("no branch is open") }
 }
 
 fn show_drop(branch: Branch, score: Linear, least: u8) -> Equation? {

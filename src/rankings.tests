@@ -40,3 +40,7 @@ expect scores_for("when x > 0: x' = x - 1, y' = y + 1 when y > 0: y' = y - 1, x'
   == "none for [0, 1]"
 
 expect scores_for("when x > 0: x' = x - 1 when y > 0: y' = y + 1") == "none for [1]"
+
+// These stop only because the variables are whole numbers.
+expect scores_for("when 2*x = 2*y + 1: skip") == ""
+expect scores_for("when x > 0 and 2*y >= 1 and 2*z >= 1: x' = x - y - z + 1") == "x"

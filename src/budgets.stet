@@ -3,9 +3,14 @@
 import big { Integer }
 import ./linear { Linear }
 
+const words_per_effort = 200_000
+
+// The upper limit only keeps the budget within an Int. It would take years to spend.
+pub type Effort = Int where 1 <= it <= 1_000_000_000
+
 pub type Budget { left: Int }
 
-pub fn Budget.new(words: Int) -> Budget { Budget { left: words } }
+pub fn Budget.new(effort: Effort) -> Budget { Budget { left: words_per_effort * effort } }
 
 pub fn Budget.is_spent(self) -> Bool { @left <= 0 }
 

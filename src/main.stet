@@ -2,6 +2,7 @@
 import cli
 import io
 import system
+import ./budgets
 import ./loop_text
 import ./loops { Loop }
 import ./solver
@@ -10,10 +11,15 @@ import ./verdicts { Report }
 // Proves that a loop stops, or that it's endless. A file named - is standard input.
 // Exit codes: 0 stops, 1 endless, 2 bad input, 3 unknown, 4 certificate rejected.
 type Command =
-  | prove(loop_file: cli.FileOrDash)  // search for a certificate, and print it
+  | prove(loop_file: cli.FileOrDash, Search)  // search for a certificate, and print it
   | check(loop_file: cli.FileOrDash, certificate: cli.FileOrDash)  // verify a certificate
 
+data Search {
+  effort: budgets.Effort = 1,  // search N times as hard for a repeating state
+}
+
 Command is cli.Cli
+Search is cli.Cli { effort as "--effort N" }
 
 type BadInput { message: Text }
 
@@ -32,7 +38,7 @@ fn read_loop(file: cli.FileOrDash) -> Loop {
 
 fn run(command: Command) -> Report {
   match command {
-    :prove(loop_file) => solver.solve(read_loop(loop_file))
+    :prove(loop_file, search) => solver.solve(read_loop(loop_file), search.effort)
     :check(loop_file, certificate) => {
       if loop_file.file() is none and certificate.file() is none {
         fail BadInput { message: "only one of the files can be standard input" }

@@ -40,15 +40,18 @@ fn refused(reason: Str) -> CommandResult {
 test "prove prints a certificate" with scenarios {
   with_tool(() => {
     expect run_command("prove countdown") == CommandResult { stdout: countdown_certificate }
+    expect run_command("prove flip") == CommandResult { exit_code: 1, stdout: flip_certificate }
   })
 }
 
-test "a loop that has no score is unknown, whether it stops or not" with scenarios {
-  source = each("when x > 0: x' = x + 1", "when x > 0: x' = x + y, y' = y - 1")
+test "a loop that has no score and no cycle is unknown, whether it stops or not" with scenarios {
+  (source, longest) =
+    each(("when x > 0: x' = x + 1", 254), ("when x > 0: x' = x + y, y' = y - 1", 220))
   stdout = """
     unknown
 
     No score was found for branch 1.
+    No repeating state was found by solving for cycles of up to {longest} passes.
     This shows neither that the loop stops nor that it's endless.
 
     """
@@ -88,6 +91,7 @@ test "input that can't be read gives no verdict" with scenarios {
     expect run_command("check - -") == refused("only one of the files can be standard input")
     scenarios.write_file("binary", [u8(0xff)])
     expect run_command("check binary flip") == refused("binary: the text isn't UTF-8")
+    expect run_command("prove flip --effort 0").exit_code == 2
     expect run_command("").exit_code == 2
   })
 }

@@ -1,17 +1,24 @@
 // Runs the searches, and has the checker judge what they find, as the text that will be printed.
+import ./budgets { Effort }
 import ./certificate_text
 import ./certificates { Certificate }
+import ./cycles
 import ./loops { Loop }
 import ./rankings
 import ./verdicts { Report, supports }
 
-pub fn solve(subject: Loop) -> Report {
+pub fn solve(subject: Loop, effort: Effort) -> Report {
   claim result.verdict == :unknown
     or supports(certificate_text.parse(subject, result.text), result.verdict, subject)
 
-  match rankings.search(subject) {
-    :ranked(ranking) => certified(subject, :stops(ranking))
-    :unranked(open) => unknown(open)
+  open = match rankings.search(subject) {
+    :ranked(ranking) => return certified(subject, :stops(ranking))
+    :unranked(positions) => positions
+  }
+
+  match cycles.search(subject, open, effort) {
+    :found(cycle) => certified(subject, :endless(cycle))
+    :none_found(longest) => unknown(open, longest)
   }
 }
 
@@ -24,7 +31,7 @@ fn certified(subject: Loop, certificate: Certificate) -> Report {
   Report { verdict: judgment.verdict, text }
 }
 
-fn unknown(open: [Int]) -> Report {
+fn unknown(open: [Int], longest_cycle: Int) -> Report {
   claim result.verdict == :unknown
 
   branches = if open.size == 1 { "branch" } else { "branches" }
@@ -32,6 +39,7 @@ fn unknown(open: [Int]) -> Report {
     unknown
 
     No score was found for {branches} {open.map(position => "{position + 1}").join(", ")}.
+    No repeating state was found by solving for cycles of up to {longest_cycle.with_noun("pass", "passes")}.
     This shows neither that the loop stops nor that it's endless.
     """
   Report { verdict: :unknown, text }

@@ -66,8 +66,8 @@ fn Region.tighten(edit self) -> Linear? {
 
   @conditions = strictest.map((coefficients, constant) => Linear { coefficients, constant })
   @conditions.first_where(condition => {
-    opposite = strictest.get(condition.coefficients.map(number => number.neg()))
-    opposite is some(constant) and constant == condition.constant.neg()
+    opposite = condition.coefficients.map(number => number.neg())
+    strictest.get(opposite) is some(constant) and constant == condition.constant.neg()
   })
 }
 

@@ -8,6 +8,10 @@ const words_per_effort = 200_000
 // The upper limit only keeps the budget within an Int. It would take years to spend.
 pub type Effort = Int where 1 <= it <= 1_000_000_000
 
+// How many regions to examine for one set of conditions, so that a hard one can't use up the
+// budget.
+pub fn max_regions(effort: Effort) -> Int { 30 * effort }
+
 pub type Budget { left: Int }
 
 pub fn Budget.new(effort: Effort) -> Budget { Budget { left: words_per_effort * effort } }

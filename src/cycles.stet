@@ -11,9 +11,6 @@ import ./whole_points
 // If none is found, `longest` is the most passes up to which every sequence was tried.
 pub type Outcome = found(Cycle) | none_found(longest: Int)
 
-// This keeps one hard sequence from using up the budget. It's multiplied by the effort.
-const regions_per_sequence = 30
-
 // A sequence of branches, with what it needs of the starting values and what it makes of them.
 //
 // A cycle can be started at any of its passes, so only the rotation that sorts first is tried. Such
@@ -40,7 +37,7 @@ pub fn search(subject: Loop, usable: [Int], effort: budgets.Effort) -> Outcome {
             and whole_points.find(
               width,
               next.round_trip(),
-              regions_per_sequence * effort,
+              budgets.max_regions(effort),
               edit budget,
             ) is :found(start) {
           return :found(traced(subject, start, next.branches))

@@ -51,13 +51,23 @@ test "a loop that has no score and no cycle is unknown, whether it stops or not"
     unknown
 
     No score was found for branch 1.
-    No repeating state was found by solving for cycles of up to {longest} passes.
+    No repeating state was found, in cycles of up to {longest} passes or in sample runs.
     This shows neither that the loop stops nor that it's endless.
 
     """
   with_tool(() => {
     expect run_command("prove -", input: "variables x, y {source}")
       == CommandResult { exit_code: 3, stdout }
+  })
+}
+
+test "a long cycle is printed in full, and checks" with scenarios {
+  with_tool(() => {
+    scenarios.write_file("clock", "variables s when s < 3599: s' = s + 1 when s = 3599: s' = 0")
+    proved = run_command("prove clock")
+    expect proved.exit_code == 1
+    expect run_command("check clock -", input: proved.stdout)
+      == CommandResult { exit_code: 1, stdout: "endless: the values return after 3,600 passes\n" }
   })
 }
 

@@ -6,6 +6,7 @@ import ./cycles
 import ./loops { Loop }
 import ./rankings
 import ./verdicts { Report, supports }
+import ./walks
 
 pub fn solve(subject: Loop, effort: Effort) -> Report {
   claim result.verdict == :unknown
@@ -16,10 +17,13 @@ pub fn solve(subject: Loop, effort: Effort) -> Report {
     :unranked(positions) => positions
   }
 
-  match cycles.search(subject, open, effort) {
-    :found(cycle) => certified(subject, :endless(cycle))
-    :none_found(longest) => unknown(open, longest)
+  longest = match cycles.search(subject, open, effort) {
+    :found(cycle) => return certified(subject, :endless(cycle))
+    :none_found(passes) => passes
   }
+
+  cycle = walks.search(subject, open, effort) else return unknown(open, longest)
+  certified(subject, :endless(cycle))
 }
 
 fn certified(subject: Loop, certificate: Certificate) -> Report {
@@ -35,11 +39,12 @@ fn unknown(open: [Int], longest_cycle: Int) -> Report {
   claim result.verdict == :unknown
 
   branches = if open.size == 1 { "branch" } else { "branches" }
+  passes = longest_cycle.with_noun("pass", "passes")
   text = """
     unknown
 
     No score was found for {branches} {open.map(position => "{position + 1}").join(", ")}.
-    No repeating state was found by solving for cycles of up to {longest_cycle.with_noun("pass", "passes")}.
+    No repeating state was found, in cycles of up to {passes} or in sample runs.
     This shows neither that the loop stops nor that it's endless.
     """
   Report { verdict: :unknown, text }

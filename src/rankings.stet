@@ -66,12 +66,17 @@ fn show_drop(branch: Branch, score: Linear, least: u8) -> Equation? {
   show_at_least(branch.guard, score.minus(score.substitute(branch.update)), least)
 }
 
+// If the score falls in this branch and is bounded there, returns the equation for that bound.
+fn falling_bound(branch: Branch, score: Linear) -> Equation? {
+  _ = try show_drop(branch, score, 1)
+  farkas.best_bound(branch.guard, score, 0)
+}
+
 // Adds a constant that makes the score at least 0 in every branch that it falls and is bounded in.
 fn lifted(score: Linear, branches: [Branch]) -> Linear {
   var lift = whole(0)
   for branch in branches {
-    if show_drop(branch, score, 1) is none { continue }
-    bound = farkas.best_bound(branch.guard, score, 0) else continue
+    bound = falling_bound(branch, score) else continue
     needed = farkas.least_value(bound).neg()
     if needed.compare(lift) > 0 { lift = needed }
   }
@@ -81,11 +86,32 @@ fn lifted(score: Linear, branches: [Branch]) -> Linear {
 
 // Tries for one score that every branch lowers, and else for one that some branch lowers and none
 // raises. Setting that branch aside only makes the rest easier, so no choice here has to be undone.
+//
+// A linear program for all the branches at once is large, and a few of them usually decide it. So
+// both searches solve for a few, and add another only when the answer fails on it.
 fn next_score(width: Size, branches: [Branch]) -> Linear? {
-  if farkas.find_score(width, branches, []) is some(score) { return score }
+  score_for_all(width, branches) else score_for_one(width, branches)
+}
+
+fn score_for_all(width: Size, branches: [Branch]) -> Linear? {
+  var lowering = List<Branch>(), score = linear.zero()
+  while branches.first_where(branch => falling_bound(branch, score) is none) is some(missed) {
+    lowering.push(missed)
+    score = try farkas.find_score(width, lowering, [])
+  }
+
+  score
+}
+
+fn score_for_one(width: Size, branches: [Branch]) -> Linear? {
+  // What stood in one branch's way is likely to stand in the next's.
+  var obstacles = List<Branch>()
   for at in 0..branches.size {
-    others = branches[..at] + branches[at + 1..]
-    if farkas.find_score(width, branches[at..at + 1], others) is some(score) { return score }
+    while farkas.find_score(width, branches[at..at + 1], obstacles) is some(score) {
+      raising =
+        branches.first_where(branch => show_drop(branch, score, 0) is none) else return score
+      obstacles.push(raising)
+    }
   }
 
   none

@@ -15,7 +15,7 @@ type Region { conditions: List<Linear>, variables: List<Linear> }
 // An unbounded region can be split without end, so this examines at most `max_regions`.
 pub fn find(width: Size, conditions: [Linear], max_regions: Int, edit budget: Budget) -> Outcome {
   var waiting = Deque<Region>()
-  waiting.push_back(Region { conditions, variables: linear.identity(width) })
+  waiting.push_back(Region { conditions: copy conditions, variables: linear.identity(width) })
   for _ in 0..max_regions {
     var region = waiting.pop_front() else break
     if budget.is_spent() { return :gave_up }

@@ -1,8 +1,7 @@
 // Exact linear programming, by the dual simplex method.
 //
 // No cost is negative, so setting every unknown to 0 is as cheap as can be. Each pivot mends one
-// broken condition at the least added cost, until none is broken or one can't be mended. Bland's
-// rule breaks ties, which keeps the pivots from going in circles.
+// broken condition at the least added cost, until none is broken or one can't be mended.
 import big { Integer }
 import ./division { common_divisor, floor_div, gcd }
 import ./linear { Linear, whole }
@@ -22,8 +21,18 @@ type Tableau { columns: List<Size>, rows: List<Row>, cost: Row }
 pub fn minimize(costs: [u8], conditions: [Linear]) -> Solution? {
   require conditions.all(condition => condition.coefficients.size <= costs.size)
 
-  var tableau = Tableau.new(costs, conditions)
-  while tableau.broken_row() is some(row) { tableau.pivot(row, try tableau.cheapest_column(row)) }
+  solve(Tableau(costs, conditions), greedy_pivots: 10 * (costs.size + conditions.size))
+}
+
+// Mending the most broken row first is quicker, but can go in circles. So after that many pivots
+// this follows Bland's rule, which always takes the lowest label, and can't.
+fn solve(take tableau: Tableau, greedy_pivots: Int) -> Solution? {
+  var pivots = 0
+  while tableau.broken_row(pivots < greedy_pivots) is some(row) {
+    tableau.pivot(row, try tableau.cheapest_column(row))
+    pivots += 1
+  }
+
   tableau.solution()
 }
 
@@ -46,15 +55,29 @@ fn Tableau.new(costs: [u8], conditions: [Linear]) -> Tableau {
   }
 }
 
-fn Tableau.broken_row(self) -> Size? {
+fn Tableau.broken_row(self, is_greedy: Bool) -> Size? {
   var best: Size? = none
   for at, row in @rows {
     if not row.expression.constant.negative { continue }
-    if best is some(other) and @rows[other].label < row.label { continue }
+    if best is some(other) {
+      is_better = if is_greedy {
+        row.is_below(@rows[other])
+      } else {
+        row.label < @rows[other].label
+      }
+
+      if not is_better { continue }
+    }
+
     best = at
   }
 
   best
+}
+
+fn Row.is_below(self, other: Row) -> Bool {
+  @expression.constant.mul(other.denominator).compare(other.expression.constant.mul(@denominator))
+    < 0
 }
 
 // Of the columns that would raise this row, returns the one that adds the least cost in doing so.

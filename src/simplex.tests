@@ -34,8 +34,9 @@ fn cheapest_corner(costs: [Cost; 2], given: [Edge]) -> (Int, Int)? {
   best
 }
 
-test "agrees with trying every corner" (costs: [Cost; 2], edges: List<Edge>) {
-  found = minimize([costs[0], costs[1]], edges.map(edge => condition(edge.c, [edge.a, edge.b])))
+test "agrees with trying every corner" (costs: [Cost; 2], edges: List<Edge>, is_greedy: Bool) {
+  tableau = Tableau([costs[0], costs[1]], edges.map(edge => condition(edge.c, [edge.a, edge.b])))
+  found = solve(tableau, greedy_pivots: if is_greedy { 100 } else { 0 })
   (least, under) = cheapest_corner(costs, edges) else {
     expect found is none
     return

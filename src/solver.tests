@@ -1,0 +1,134 @@
+// These tests go from a loop's text to its verdict, and compare that with a plain model, which runs
+// the loop on Ints from every point of a box.
+import ./loop_text
+
+type Small = Int where -2 <= it <= 2
+type Point = (Int, Int)
+
+// a*x + b*y + c
+type Sum { a: Small, b: Small, c: Small }
+
+table Sign | symbol: Str {
+  above    | ">"
+  at_least | ">="
+  below    | "<"
+  at_most  | "<="
+  equal    | "="
+}
+
+type Test { sum: Sum, sign: Sign }
+
+// Each variable has its sum added to it.
+type Rule { first: Test, second: Test?, x_change: Sum, y_change: Sum }
+type Model { first: Rule, second: Rule?, third: Rule? }
+
+fn Sum.source(self) -> Text { "{@a}*x + {@b}*y + {@c}" }
+fn Test.source(self) -> Text { "{@sum.source()} {@sign.symbol} 0" }
+
+fn Rule.source(self) -> Text {
+  guard = @first.source() + if @second is some(test) { " and {test.source()}" } else { "" }
+  "when {guard}: x' = x + {@x_change.source()}, y' = y + {@y_change.source()}"
+}
+
+fn Model.rules(self) -> List<Rule> { [some(@first), @second, @third].filter_map(rule => rule) }
+
+fn Model.parsed(self) -> Loop {
+  loop_text.parse("variables x, y\n" + @rules().map(rule => rule.source()).join("\n"))
+}
+
+fn Sum.at(self, point: Point) -> Int { @a * point.0 + @b * point.1 + @c }
+
+fn Test.holds(self, point: Point) -> Bool {
+  value = @sum.at(point)
+  match @sign {
+    :above => value > 0
+    :at_least => value >= 0
+    :below => value < 0
+    :at_most => value <= 0
+    :equal => value == 0
+  }
+}
+
+fn Model.successors(self, point: Point) -> List<Point> {
+  var next = List<Point>()
+  for rule in @rules() {
+    if not rule.first.holds(point) { continue }
+    if rule.second is some(test) and not test.holds(point) { continue }
+    next.push((point.0 + rule.x_change.at(point), point.1 + rule.y_change.at(point)))
+  }
+
+  next
+}
+
+// Throws out the points that lead only out of the box, until none or a cycle is left.
+fn Model.cycles_in_box(self) -> Bool {
+  var points = List.filled_by(121, at => (at / 11 - 5, at % 11 - 5))
+  loop {
+    kept = points.filter(point => @successors(point).any(next => points.has(next)))
+    if kept.size == points.size { return not kept.is_empty() }
+    points = kept
+  }
+}
+
+// Reads the states out of a cycle's lines, without the certificate's own reader.
+fn Model.repeats_as_in(self, text: Str) -> Bool {
+  points = text.lines().filter_map(line => {
+    (x, y) = (try line.cut_text("x = ").1).cut_text(", y = ")
+    (try x.to_int(), try (try y).to_int())
+  })
+
+  for at in 1..points.size {
+    if not @successors(points[at - 1]).has(points[at]) { return false }
+  }
+
+  points.size >= 2 and points.first() == points.last()
+}
+
+test "a verdict agrees with running the loop" (model: Model) {
+  set_time_limit(120s)
+  report = solve(model.parsed(), 1)
+  if report.verdict == :endless {
+    expect model.repeats_as_in(report.text)
+  } else {
+    expect not model.cycles_in_box()
+  }
+}
+
+test "a certificate passes for a changed loop only if it's still true" (
+  model: Model,
+  change: Sum,
+  in_guard: Bool,
+) {
+  set_time_limit(120s)
+  text = solve(model.parsed(), 1).text
+  var changed = model
+  if in_guard { changed.first.first.sum = change } else { changed.first.x_change = change }
+  match verdicts.judge(changed.parsed(), text).verdict {
+    :stops => expect not changed.cycles_in_box()
+    :endless => expect changed.repeats_as_in(text)
+    :rejected => {}
+    :unknown => panic("the checker always decides")
+  }
+}
+
+// The scores are u and then v, but the solver only sees x and y.
+test "a list of scores is found wherever one was planted" (
+  tilt: i8,
+  floor: i8,
+  reset: Sum,
+  is_swapped: Bool,
+) {
+  (u, v) = ("(x + {tilt}*y)", "y")
+  outer = "when {u} > {floor}: y' = {reset.source()}, x' = {u} - 1 - {tilt}*({reset.source()})"
+  inner = "when {v} > {floor}: y' = y - 2, x' = x + 2*{tilt}"
+  branches = if is_swapped { "{inner} {outer}" } else { "{outer} {inner}" }
+  expect solve(loop_text.parse("variables x, y {branches}"), 1).verdict == :stops
+}
+
+test "a variable may share its name with a word of the certificate" {
+  name = each("branch", "let", "c1", "score1", "score2", "drop1", "start", "gives", "stops")
+  for (step, verdict) in [(1, verdicts.Verdict.stops), (0, :endless)] {
+    subject = loop_text.parse("variables {name} when 2*{name} > 0: {name}' = {name} - {step}")
+    expect solve(subject, 1).verdict == verdict
+  }
+}

@@ -18,3 +18,14 @@ SPEC.md leaves these open. Each says what the program does today.
 5. The checker accepts every certificate that I'm given, as printed, without help from the solver.
 6. No number is ever rounded off or overflows, however large it is.
 7. The loop that's judged is the loop that I wrote. What can't be read exactly is refused.
+
+## Other rules
+- Parentheses may be nested about 1,000 deep. A deeper file is refused.
+- A name is made of ASCII letters, digits and `_`, and doesn't start with a digit. It can't be
+  `variables`, `while`, `when`, `and`, `or`, `true` or `skip`.
+- A loop needs at least one variable and one branch.
+- A `stops` certificate lists every branch once, in the loop's order. A cycle lists every variable
+  in the order declared.
+- A certificate whose text doesn't follow the format is `rejected`, with code 4. Code 2 is for a
+  file that can't be read, or isn't UTF-8.
+- One score is preferred to a list, but a list isn't always the shortest possible.

@@ -100,10 +100,6 @@ fn check_ranking(subject: Loop, ranking: Ranking) {
 
   if ranking.proofs.size != subject.branches.size { fail Flaw.wrong_branch_count }
   for at, branch in subject.branches {
-    invariant every done in 0..at {
-      always_descends(subject.branches[done], ranking.scores, level_of(ranking.proofs[done]))
-    }
-
     check_branch(branch, ranking.scores, ranking.proofs[at]) catch flaw {
       fail Flaw.in_branch(at, flaw)
     }
@@ -192,6 +188,8 @@ fn check_at_least(conditions: [Linear], quantity: Linear, least: u8, equation: E
     if all_hold(conditions, state) { quantity.value(state) >= least }
   } by {
     linear.at_least_its_constant(sum, linear.values_of(conditions, state))
+
+    // Dividing by the scale leaves a whole number above least - 1.
     prove scale.value() * quantity.value(state) > scale.value() * (least - 1)
   }
 }

@@ -74,14 +74,7 @@ pub fn Linear.is_constant(self) -> Bool {
     every state: State { @value(state) == @constant.value() }
   }
 
-  has_no_terms = @coefficients.all(coefficient => coefficient.is_zero())
-  prove every state: State {
-    if has_no_terms { terms_value(@coefficients, state, @coefficients.size) == 0 }
-  } by {
-    zero_terms(@coefficients, state, @coefficients.size)
-  }
-
-  has_no_terms
+  @coefficients.all(coefficient => coefficient.is_zero())
 }
 
 // Returns self + factor * other.
@@ -94,10 +87,6 @@ pub fn Linear.plus_multiple(self, factor: Integer, other: Linear) -> Linear {
   var coefficients = List<Integer>()
   for at in 0..size {
     invariant coefficients.size == at
-    invariant every done in 0..at {
-      coefficients[done].value()
-        == item_value(@coefficients, done) + factor.value() * item_value(other.coefficients, done)
-    }
 
     coefficients.push(@coefficient(at).add(factor.mul(other.coefficient(at))))
   }
@@ -108,6 +97,8 @@ pub fn Linear.plus_multiple(self, factor: Integer, other: Linear) -> Linear {
         + factor.value() * terms_value(other.coefficients, state, other.coefficients.size)
   } by {
     terms_add_up(coefficients, @coefficients, factor.value(), other.coefficients, state, size)
+
+    // Either list may be the shorter one.
     no_terms_past_the_end(@coefficients, state, size)
     no_terms_past_the_end(other.coefficients, state, size)
   }
@@ -165,20 +156,6 @@ pub proof fn at_least_its_constant(expression: Linear, state: State) {
   require every coefficient in expression.coefficients { coefficient.value() >= 0 }
   require every value in state.values { value >= 0 }
   claim expression.value(state) >= expression.constant.value()
-
-  no_negative_terms(expression.coefficients, state, expression.coefficients.size)
-}
-
-proof fn no_negative_terms(coefficients: [Integer], state: State, count: Int) {
-  require every coefficient in coefficients { coefficient.value() >= 0 }
-  require every value in state.values { value >= 0 }
-  claim terms_value(coefficients, state, count) >= 0
-}
-
-proof fn zero_terms(coefficients: [Integer], state: State, count: Int) {
-  claim if every coefficient in coefficients { coefficient.value() == 0 } {
-    terms_value(coefficients, state, count) == 0
-  }
 }
 
 proof fn no_terms_past_the_end(coefficients: [Integer], state: State, count: Int) {

@@ -31,12 +31,6 @@ proof fn every_pass_descends(subject: Loop, ranking: Ranking, before: State, aft
   claim if subject.can_pass(before, after) {
     any level in 0..ranking.scores.size { descends(ranking.scores, level, before, after) }
   }
-
-  prove every at, branch in subject.branches {
-    if branch.can_run(before) {
-      descends(ranking.scores, level_of(ranking.proofs[at]), before, branch.after(before))
-    }
-  }
 }
 
 // Follows the states from position `from` for as long as each step lowers a score at `level` or

@@ -23,6 +23,8 @@ SPEC.md leaves these open. Each says what the program does today.
 - Parentheses may be nested about 1,000 deep. A deeper file is refused.
 - A name is made of ASCII letters, digits and `_`, and doesn't start with a digit. It can't be
   `variables`, `while`, `when`, `and`, `or`, `true` or `skip`.
+- A comment ends at LF or CR LF. One that goes on past another kind of line break (a lone CR, VT,
+  FF, U+0085, U+2028 or U+2029) is refused, since it could hide a branch that an editor shows.
 - A loop needs at least one variable and one branch.
 - A `stops` certificate lists every branch once, in the loop's order. A cycle lists every variable
   in the order declared.

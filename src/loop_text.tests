@@ -39,3 +39,14 @@ expect with_x_and_y("when true: x = 1") == "2:12: expected an update, as in x' =
 expect with_x_and_y("when true: x' = 1, x' = 2") == "2:20: `x` is updated twice"
 expect with_x_and_y("when true: x' = 1 y' = 2") == "2:19: expected `when`"
 expect with_x_and_y("when true: x' = 1, y' = x'") == "2:26: expected `when`"
+
+// With the second branch taken for more comment, this loop was once said to stop.
+test "a comment can't hide a branch behind an unusual line break" {
+  line_break = each("\r", "\u{b}", "\u{c}", "\u{85}", "\u{2028}", "\u{2029}")
+  expect with_x_and_y("# first\nwhen x > 0: x' = x - 1 # down{line_break}when x < 0: skip\n")
+    == "3:30: a comment's line must end with LF or CR LF"
+}
+
+// These hide nothing.
+expect with_x_and_y("when x >= 0: skip\rwhen y >= 0: skip # last\r") == "x -> x, y; y -> x, y"
+expect with_x_and_y("# naïve … \r\r\nwhen true: skip #") == " -> x, y"

@@ -7,7 +7,24 @@ import ./linear { Linear, whole }
 const digits = ascii_set("0123456789")
 const name_bytes = ascii_set_where(c => c is 'a'..='z' | 'A'..='Z' | '0'..='9' | '_')
 
-pub fn scanner(text: Str) -> Scanner { scan.new(text, scan.Comments { line: "#" }) }
+pub fn scanner(text: Str) -> Scanner {
+  check_comments(text)
+  scan.new(text, scan.Comments { line: "#" })
+}
+
+// A comment runs to the next LF, but some editors also start a new line at these characters. What
+// follows one would look like a branch to some readers, and like more comment to others.
+fn check_comments(text: Str) {
+  var input = scan.new(text)
+  while not input.is_at_end() {
+    _ = input.eat_until('#')
+    _ = input.eat_chars_while(c => c is not '\n'..='\r' | '\u{85}' | '\u{2028}' | '\u{2029}')
+    line_end = input.offset()
+    if not input.eat_until('\n').is_blank() {
+      fail input.error_at(line_end, "a comment's line must end with LF or CR LF")
+    }
+  }
+}
 
 // Where the next token starts, for an error about it.
 pub fn next_offset(edit input: Scanner) -> Size {

@@ -1,0 +1,90 @@
+// Draws the parts of loops for tests. A test takes a seed, so that `stet test --for` tries new
+// ones.
+import big { Integer }
+import random
+import ./models { Formula }
+
+// Many of these begin with another, or with a keyword, or are words of a certificate.
+const awkward_names: List<Text> = [
+  "x", "X", "x1", "x10", "xx", "_", "_1", "e5", "when1", "while_", "android", "order", "truer",
+  "skipped", "variables2", "branch", "let", "c1", "c2", "score1", "score2", "drop1", "start",
+  "gives",
+]
+
+const gaps: List<Text> = [
+  " ",
+  "  ",
+  "\t",
+  "\n",
+  "\r\n",
+  "\r",
+  "\u{c}",
+  "\n\n",
+  "#\n",
+  " # + 1\n",
+  "# when true: skip\r\n",
+  "## é\n # (\n",
+]
+
+pub type Sampler { rng: random.Rng, has_huge_numbers: Bool }
+
+pub fn Sampler.new(seed: u64) -> Sampler {
+  var rng = random.new(seed)
+  has_huge_numbers = rng.below(2) == 0
+  Sampler { rng, has_huge_numbers }
+}
+
+pub fn Sampler.between(edit self, low: Int, high: Int) -> Int { @rng.between(low, high) }
+
+pub fn Sampler.one_in(edit self, count: Int) -> Bool { @rng.below(count) == 0 }
+
+pub fn Sampler.one_of<T: Copy>(edit self, items: [T]) -> T { items[@rng.below(items.size)] }
+
+pub fn Sampler.names(edit self, count: Size) -> List<Text> { @rng.sample(awkward_names, count) }
+
+// A huge number has up to 192 bits, or is next to where a machine's integers or floats give out.
+pub fn Sampler.number(edit self) -> Integer {
+  if not @has_huge_numbers or @one_in(2) { return Integer.from_int(@between(-4, 4)) }
+  size = if @one_in(2) {
+    big.Nat.from_bytes(@rng.bytes(@between(1, 24))).to_integer()
+  } else {
+    Integer.from_int(2).pow(@one_of([31, 32, 53, 63, 64, 127, 128])).add_int(@between(-1, 1))
+  }
+
+  if @one_in(2) { size } else { size.neg() }
+}
+
+// A linear formula in the first `width` variables. One side of each product has none.
+pub fn Sampler.formula(edit self, width: Size, depth: Int) -> Formula {
+  if depth == 0 or @one_in(5) {
+    return if width == 0 or @one_in(3) {
+      :number(@number())
+    } else {
+      :variable(@between(0, width - 1))
+    }
+  }
+
+  inner = @formula(width, depth - 1)
+  match @between(1, 8) {
+    1 => :negated(inner)
+    2 => :parenthesized(inner)
+    3 => :product(inner, @formula(0, depth - 1))
+    4 => :product(@formula(0, depth - 1), inner)
+    5 | 6 => :sum(inner, @formula(width, depth - 1))
+    else => :difference(inner, @formula(width, depth - 1))
+  }
+}
+
+// Replaces each space with blanks, line ends or comments, or with nothing unless it parts two
+// words.
+pub fn Sampler.layout(edit self, source: Str) -> Text {
+  var text = "", follows_word = false
+  for token in source.words() {
+    is_word = token[0].is_letter() or token[0].is_digit() or token[0] == '_'
+    if (follows_word and is_word) or @one_in(2) { text.add(@one_of(gaps)) }
+    text.add(token)
+    follows_word = is_word
+  }
+
+  text + @one_of(["", "\n", "\r\n", "# - 1"])
+}

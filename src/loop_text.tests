@@ -1,3 +1,6 @@
+import ./models
+import ./samples { Sampler }
+
 // Shows each branch as its guard's expressions and then its update's.
 fn described(text: Str) -> Text {
   parsed = parse(text) catch e { return "{e.line}:{e.column}: {e.message}" }
@@ -24,6 +27,8 @@ expect with_x_and_y("while x >= 0 # shared\r\nwhen y >= 0:\n  x' = 1\nwhen true:
 expect described("") == "1:1: expected `variables`"
 expect described("variables x, x") == "1:14: `x` is declared twice"
 expect described("variables when x > 0: skip") == "1:11: `when` can't name a variable"
+expect described("variables x, 2y when true: skip") == "1:14: expected a name"
+expect described("variables é when true: skip") == "1:11: expected a name"
 expect with_x_and_y("") == "2:1: expected `when`"
 expect with_x_and_y("when z > 0: skip") == "2:6: `z` isn't declared"
 expect with_x_and_y("when x: skip") == "2:7: expected <, <=, =, >= or >"
@@ -50,3 +55,26 @@ test "a comment can't hide a branch behind an unusual line break" {
 // These hide nothing.
 expect with_x_and_y("when x >= 0: skip\rwhen y >= 0: skip # last\r") == "x -> x, y; y -> x, y"
 expect with_x_and_y("# naïve … \r\r\nwhen true: skip #") == " -> x, y"
+
+test "a loop is read as it was written" (seed: u64) {
+  var draw = Sampler(seed)
+  (width, rule_count) = (draw.between(1, 6), draw.between(1, 5))
+  model = draw.model(width, rule_count)
+  subject = parse(draw.layout(model.source()))
+  expect subject.variables == model.names
+  expect subject.branches.size == rule_count
+  for at, branch in subject.branches {
+    for point in models.basis_points(width) {
+      expect branch.guard.map(condition => condition.evaluate(point)) == model.conditions(at, point)
+      expect branch.apply(point) == model.after(at, point)
+    }
+  }
+}
+
+test "a character that isn't in the format is refused wherever it stands" {
+  source =
+    "variables x, y while 0 <= x < 10 and true when y = 2*(x - 1): x' = -y, y' = 1 when true: skip"
+  expect parse(source) succeeds
+  stray = each("!\"$%&./;?@[\\]^`\{|}~\u{0}\u{1a}\u{a0}\u{200b}\u{feff}−≤≥≠×’²٣х".char_list())
+  for at in 0..=source.size { expect parse("{source[..at]}{stray}{source[at..]}") fails _ }
+}

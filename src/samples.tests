@@ -2,7 +2,7 @@
 // ones.
 import big { Integer }
 import random
-import ./models { Formula }
+import ./models { Clause, Formula, Model, Rule, Sign }
 
 // Many of these begin with another, or with a keyword, or are words of a certificate.
 const awkward_names: List<Text> = [
@@ -40,6 +40,10 @@ pub fn Sampler.one_in(edit self, count: Int) -> Bool { @rng.below(count) == 0 }
 
 pub fn Sampler.one_of<T: Copy>(edit self, items: [T]) -> T { items[@rng.below(items.size)] }
 
+pub fn Sampler.shuffled<T: Copy>(edit self, items: [T]) -> List<T> {
+  @rng.sample(items, items.size)
+}
+
 pub fn Sampler.names(edit self, count: Size) -> List<Text> { @rng.sample(awkward_names, count) }
 
 // A huge number has up to 192 bits, or is next to where a machine's integers or floats give out.
@@ -72,6 +76,36 @@ pub fn Sampler.formula(edit self, width: Size, depth: Int) -> Formula {
     4 => :product(@formula(0, depth - 1), inner)
     5 | 6 => :sum(inner, @formula(width, depth - 1))
     else => :difference(inner, @formula(width, depth - 1))
+  }
+}
+
+// A loop that may use every part of the format.
+pub fn Sampler.model(edit self, width: Size, rule_count: Size) -> Model {
+  var model = Model { names: @names(width), rules: [] }
+  if @one_in(2) { model.shared = @guard(width) }
+  for _ in 0..rule_count {
+    var rule = Rule { guard: @guard(width), changes: [] }
+    for at in @shuffled(List.filled_by(width, at => at)) {
+      if not @one_in(3) { rule.changes.push((at, @formula(width, 3))) }
+    }
+
+    model.rules.push(rule)
+  }
+
+  model
+}
+
+fn Sampler.guard(edit self, width: Size) -> List<Clause> {
+  count = @between(1, 3)
+  List.filled_by(count, _ => @clause(width))
+}
+
+fn Sampler.clause(edit self, width: Size) -> Clause {
+  count = @one_of([0, 1, 1, 1, 2, 2, 4])
+  if count == 0 { return Clause { sides: [], signs: [] } }
+  Clause {
+    sides: List.filled_by(count + 1, _ => @formula(width, 2)),
+    signs: List.filled_by(count, _ => @one_of(Sign.all)),
   }
 }
 

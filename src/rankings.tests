@@ -1,5 +1,7 @@
 import ./checker
 import ./loop_text
+import ./planted
+import ./samples { Sampler }
 import ./syntax
 
 // The scores that were found and passed the checker, or else the positions of the branches left.
@@ -44,3 +46,33 @@ expect scores_for("when x > 0: x' = x - 1 when y > 0: y' = y + 1") == "none for 
 // These stop only because the variables are whole numbers.
 expect scores_for("when 2*x = 2*y + 1: skip") == ""
 expect scores_for("when x > 0 and 2*y >= 1 and 2*z >= 1: x' = x - y - z + 1") == "x"
+
+// How many scores were found and passed the checker.
+fn score_count(source: Str) -> Int? {
+  subject = loop_text.parse(source)
+  :ranked(ranking) = search(subject) else return none
+  checker.verify(subject, :stops(ranking))
+  ranking.scores.size
+}
+
+test "a list is found wherever one of up to five scores was planted" (seed: u64) {
+  set_time_limit(120s)
+  var draw = Sampler(seed)
+  width = draw.between(2, 5)
+  length = draw.between(2, width)
+  expect score_count(planted.ranked(edit draw, width, length).source()) is not none
+}
+
+test "one score is found wherever one was planted" (seed: u64) {
+  set_time_limit(120s)
+  var draw = Sampler(seed)
+  width = draw.between(1, 5)
+  expect score_count(planted.ranked(edit draw, width, 1).source()) == 1
+}
+
+test "one score is preferred where a list would also do" (seed: u64) {
+  set_time_limit(120s)
+  var draw = Sampler(seed)
+  width = draw.between(2, 5)
+  expect score_count(planted.traded(edit draw, width).source()) == 1
+}

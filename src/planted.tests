@@ -1,0 +1,128 @@
+// Loops whose answers are known from how they're made. Each is built on plain counters, and then
+// written in variables that mix those together, so that the solver has to find them again.
+import big { Integer }
+import ./linear { Linear, whole }
+import ./loops { Branch }
+import ./models { Clause, Formula, Model, Point, Rule }
+import ./samples { Sampler }
+
+// The first `score_count` counters are a list of scores, and the rest may do anything.
+pub fn ranked(edit draw: Sampler, width: Size, score_count: Size) -> Model {
+  var branches = List<Branch>()
+  for at in 0..score_count + draw.between(0, 3) {
+    branches.push(lowering(edit draw, width, at % score_count))
+  }
+
+  if draw.one_in(3) { branches.push(never_running(edit draw, width)) }
+  disguised(edit draw, width, branches)
+}
+
+fn lowering(edit draw: Sampler, width: Size, level: Size) -> Branch {
+  inside = any_point(edit draw, width)
+  other = met_at(edit draw, any_linear(edit draw, width), inside)
+
+  // Only the two conditions together bound the score.
+  floor = met_at(edit draw, linear.variable(level).minus(other.times(draw.number().abs())), inside)
+  var update = linear.identity(width)
+  for at, edit value in update {
+    if at == level { value = value.minus(linear.constant(positive(edit draw))) }
+    if draw.one_in(3) { continue }
+    value = if at <= level {
+      value.minus(other.times(draw.number().abs()))
+    } else {
+      any_linear(edit draw, width)
+    }
+  }
+
+  Branch { guard: draw.shuffled([floor, other]), update }
+}
+
+fn never_running(edit draw: Sampler, width: Size) -> Branch {
+  condition = any_linear(edit draw, width)
+  Branch {
+    guard: [condition, linear.constant(whole(-1)).minus(condition)],
+    update: List.filled_by(width, _ => any_linear(edit draw, width)),
+  }
+}
+
+// Each branch trades one of its own counter for a fixed number of each later one. The counters are
+// a list of scores, but a weighted sum of them is also one score.
+pub fn traded(edit draw: Sampler, width: Size) -> Model {
+  floors = any_point(edit draw, width)
+  guard = List.filled_by(width, at => linear.variable(at).minus(linear.constant(floors[at])))
+  var branches = List<Branch>()
+  for spent in 0..width {
+    var update = linear.identity(width)
+    update[spent].constant = whole(-1)
+    for later in spent + 1..width { update[later].constant = draw.number().abs() }
+    branches.push(Branch { guard, update })
+  }
+
+  disguised(edit draw, width, branches)
+}
+
+fn positive(edit draw: Sampler) -> Integer { draw.number().abs().add_int(1) }
+
+fn any_point(edit draw: Sampler, width: Size) -> Point { List.filled_by(width, _ => draw.number()) }
+
+fn any_linear(edit draw: Sampler, width: Size) -> Linear {
+  Linear { coefficients: any_point(edit draw, width), constant: draw.number() }
+}
+
+// Shifts a condition so that the point meets it, with little or nothing to spare.
+fn met_at(edit draw: Sampler, condition: Linear, point: [Integer]) -> Linear {
+  condition.minus(linear.constant(condition.evaluate(point).sub_int(draw.between(0, 2))))
+}
+
+// Adds multiples of the counters to one another. That can be undone in whole numbers, so the loop
+// has the same runs as before.
+fn disguised(edit draw: Sampler, width: Size, branches: [Branch]) -> Model {
+  var counters = linear.identity(width), variables = linear.identity(width)
+  for _ in 0..draw.between(0, 2 * width) {
+    (target, source) = (draw.between(0, width - 1), draw.between(0, width - 1))
+    if target == source { continue }
+    factor = draw.number()
+    variables[target] = variables[target].plus_multiple(factor, variables[source])
+    for edit counter in counters {
+      counter =
+        counter.minus(linear.variable(source).times(factor.mul(counter.coefficient(target))))
+    }
+  }
+
+  var model = Model { names: draw.names(width), rules: [] }
+  for branch in draw.shuffled(branches) {
+    update = variables.map(variable => variable.substitute(branch.update).substitute(counters))
+    model.rules.push(Rule {
+      guard: branch.guard.map(condition => clause_for(edit draw, condition.substitute(counters))),
+      changes: List.filled_by(width, at => (at, formula_for(update[at]))),
+    })
+  }
+
+  model
+}
+
+// The same whole numbers meet the clause and the condition, but more fractions may meet the clause.
+fn clause_for(edit draw: Sampler, condition: Linear) -> Clause {
+  scale = if draw.one_in(4) { positive(edit draw) } else { whole(1) }
+  low = draw.formula(condition.coefficients.size, 2)
+  high =
+    Formula.sum(low, formula_for(condition.times(scale).plus(linear.constant(scale.sub_int(1)))))
+  beyond = Formula.sum(high, :number(whole(1)))
+  match draw.between(1, 4) {
+    1 => Clause { sides: [low, high], signs: [:at_most] }
+    2 => Clause { sides: [high, low], signs: [:at_least] }
+    3 => Clause { sides: [low, beyond], signs: [:below] }
+    else => Clause { sides: [beyond, low], signs: [:above] }
+  }
+}
+
+fn formula_for(expression: Linear) -> Formula {
+  var formula = Formula.number(expression.constant)
+  for at, factor in expression.coefficients {
+    if not factor.is_zero() {
+      formula = :sum(formula, :product(:number(factor), :variable(at)))
+    }
+  }
+
+  formula
+}

@@ -88,7 +88,9 @@ Others run forever without repeating.
 
 The search for a cycle is also bounded. It solves for short cycles, and runs the loop from sample
 values to find long ones. `prove FILE --effort 10` gives it ten times the budget. That counts work
-and not time, so the verdict is the same on every machine.
+and not time, so the verdict is the same on every machine. Even a short cycle can be missed, if the
+whole numbers that meet its guards are hard to find, so "cycles of up to 9 passes" in the report
+says how far the search looked, and not that there are none.
 
 Loops like the examples take well under a second, and 5,000 simple branches take a few seconds. So
 do 100 dense branches in 10 variables, while 50 in 20 variables took 13 seconds.

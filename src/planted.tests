@@ -61,6 +61,37 @@ pub fn traded(edit draw: Sampler, width: Size) -> Model {
   disguised(edit draw, width, branches)
 }
 
+// Each branch leads from one of `length` points to the next, and the last leads back to the first.
+pub fn cycling(edit draw: Sampler, width: Size, length: Size) -> Model {
+  points = List.filled_by(length, _ => any_point(edit draw, width))
+  var branches = List<Branch>()
+  for at, point in points {
+    var update = linear.identity(width)
+    for counter, edit value in update {
+      if draw.one_in(2) { value = any_linear(edit draw, width) }
+      miss = points[(at + 1) % length][counter].sub(value.evaluate(point))
+      value = value.plus(linear.constant(miss))
+    }
+
+    branches.push(Branch {
+      guard: [met_at(edit draw, any_linear(edit draw, width), point)],
+      update,
+    })
+  }
+
+  disguised(edit draw, width, branches)
+}
+
+// The first counter falls by just `margin` where the second is at its floor, and by more above
+// that. So the loop stops if the margin is 1, and is endless if it's 0.
+pub fn on_the_edge(edit draw: Sampler, width: Size, margin: Int) -> Model {
+  guard = List.filled_by(2, at => linear.variable(at).minus(linear.constant(draw.number())))
+  var update = linear.identity(width)
+  update[0] =
+    update[0].minus(guard[1].times(positive(edit draw))).minus(linear.constant(whole(margin)))
+  disguised(edit draw, width, [Branch { guard, update }])
+}
+
 fn positive(edit draw: Sampler) -> Integer { draw.number().abs().add_int(1) }
 
 fn any_point(edit draw: Sampler, width: Size) -> Point { List.filled_by(width, _ => draw.number()) }

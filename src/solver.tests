@@ -1,6 +1,10 @@
-// These tests go from a loop's text to its verdict, and compare that with a plain model, which runs
-// the loop on Ints from every point of a box.
+// These tests go from a loop's text to its verdict. Small loops are compared with a plain model,
+// which runs them on Ints from every point of a box. Larger ones have their answers planted.
+import ./audits
 import ./loop_text
+import ./models
+import ./planted
+import ./samples { Sampler }
 
 type Small = Int where -2 <= it <= 2
 type Point = (Int, Int)
@@ -131,4 +135,84 @@ test "a variable may share its name with a word of the certificate" {
     subject = loop_text.parse("variables {name} when 2*{name} > 0: {name}' = {name} - {step}")
     expect solve(subject, 1).verdict == verdict
   }
+}
+
+// Solves the loop in one layout, and checks the certificate against another, and then by hand.
+fn audited_verdict(edit draw: Sampler, model: models.Model) -> verdicts.Verdict {
+  source = model.source()
+  report = solve(loop_text.parse(draw.layout(source)), 1)
+  if report.verdict == :unknown { return :unknown }
+  expect verdicts.judge(loop_text.parse(source), report.text).verdict == report.verdict
+  if report.verdict == :stops {
+    audits.expect_ranking(model, report.text)
+  } else {
+    audits.expect_cycle(model, report.text)
+  }
+
+  report.verdict
+}
+
+test "a loop with planted scores gets a certificate that holds as printed" (seed: u64) {
+  set_time_limit(120s)
+  var draw = Sampler(seed)
+  width = draw.between(1, 5)
+  length = draw.between(1, width)
+  expect audited_verdict(edit draw, planted.ranked(edit draw, width, length)) == :stops
+}
+
+test "a loop with a planted cycle gets values that return as printed" (seed: u64) {
+  set_time_limit(120s)
+  var draw = Sampler(seed)
+  (width, length) = (draw.between(1, 5), draw.between(1, 3))
+  model = planted.cycling(edit draw, width, length)
+  verdict = audited_verdict(edit draw, model)
+
+  // The search is bounded, and gives up on about one of these in 1,000. Nothing else excuses a
+  // miss.
+  subject = loop_text.parse(model.source())
+  orders: List<List<Int>> = if length == 3 {
+    [[0, 1, 2], [0, 2, 1]]
+  } else {
+    [List.filled_by(length, at => at)]
+  }
+
+  expect verdict == :endless
+    or (verdict == :unknown and orders.any(order => cycles.gives_up_on(subject, order)))
+}
+
+test "the search doesn't give up on a fixed sample of planted cycles" {
+  var draw = Sampler(u64(each(0..200)))
+  (width, length) = (draw.between(1, 5), draw.between(1, 3))
+  expect audited_verdict(edit draw, planted.cycling(edit draw, width, length)) == :endless
+}
+
+test "a short cycle that the search gives up on is unknown, until it has more effort" {
+  set_time_limit(120s)
+  subject = loop_text.parse("""
+    variables x, y, z
+    when 34*x + 18*y + 4*z + 12 >= 0:
+      x' = -75*x - 8*y - 45, y' = 684*x + 73*y + 401, z' = z - 2451*x - 258*y - 1435
+    when 74*x + 62*y + 15*z + 1 < 0:
+      x' = 73*x + 180*y + 48*z - 63, y' = 571 - 648*x - 1619*y - 432*z,
+      z' = 2322*x + 5805*y + 1549*z - 2048
+    """)
+  expect cycles.gives_up_on(subject, [0, 1])
+  expect solve(subject, 1).verdict == :unknown
+  expect solve(subject, 10).verdict == :endless
+}
+
+test "a difference of 1 decides the verdict, however large the numbers are" (seed: u64) {
+  set_time_limit(120s)
+  for (margin, verdict) in [(1, verdicts.Verdict.stops), (0, :endless)] {
+    var draw = Sampler(seed)
+    width = draw.between(2, 5)
+    expect audited_verdict(edit draw, planted.on_the_edge(edit draw, width, margin)) == verdict
+  }
+}
+
+test "whatever is certified of a loop that uses the whole format holds as printed" (seed: u64) {
+  set_time_limit(120s)
+  var draw = Sampler(seed)
+  (width, rule_count) = (draw.between(1, 5), draw.between(1, 3))
+  _ = audited_verdict(edit draw, draw.model(width, rule_count))
 }

@@ -3,6 +3,7 @@ import cli
 import io
 import system
 import ./budgets
+import ./certificates { Certificate }
 import ./loop_text
 import ./loops { Loop }
 import ./solver
@@ -37,6 +38,21 @@ fn read_loop(file: cli.FileOrDash) -> Loop {
 }
 
 fn run(command: Command) -> Report {
+  // Whatever the command, a verdict of `stops` or `endless` is true of the one loop that was read.
+  claim read_loop.calls.size <= 1
+  claim if succeeds and result.verdict is :stops | :endless {
+    any read_loop returned subject {
+      any certificate: Certificate { verdicts.supports(certificate, result.verdict, subject) }
+    }
+  }
+
+  // What `prove` prints with such a verdict is a certificate that the checker accepts.
+  claim if succeeds and command is :prove(_, _) and result.verdict != :unknown {
+    result.verdict != :rejected and any read_loop returned subject {
+      verdicts.judge(subject, result.text).verdict == result.verdict
+    }
+  }
+
   match command {
     :prove(loop_file, search) => solver.solve(read_loop(loop_file), search.effort)
     :check(loop_file, certificate) => {
@@ -49,7 +65,24 @@ fn run(command: Command) -> Report {
   }
 }
 
+// The exit codes that README.md promises.
+spec fn promised_code(verdict: verdicts.Verdict) -> Int {
+  match verdict {
+    :stops => 0
+    :endless => 1
+    :unknown => 3
+    :rejected => 4
+  }
+}
+
 fn main() -> u8 {
+  // Unless it answers with help or a usage error, it runs one command, and prints just its report.
+  claim run.calls.size + cli.report.calls.size == 1
+  claim if run failed _ { result == 2 and io.printed() == "" }
+  claim every run returned outcome {
+    result == promised_code(outcome.verdict) and io.printed() == "{outcome.text}\n"
+  }
+
   command = cli.read<Command>("loopstop") catch e { return cli.report(e) }
   report = run(command) catch e {
     return io.report(2, "loopstop: {system.unquoted_line(e.message)}")

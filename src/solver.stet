@@ -12,6 +12,9 @@ pub fn solve(subject: Loop, effort: Effort) -> Report {
   claim result.verdict == :unknown
     or supports(certificate_text.parse(subject, result.text), result.verdict, subject)
 
+  // Given just the loop and the text, the checker comes to the same verdict.
+  claim result.verdict == :unknown or verdicts.judge(subject, result.text).verdict == result.verdict
+
   open = match rankings.search(subject) {
     :ranked(ranking) => return certified(subject, :stops(ranking))
     :unranked(positions) => positions

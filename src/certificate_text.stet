@@ -5,7 +5,8 @@ import scan { Scanner }
 import ./certificates { BranchProof, Certificate, Cycle, Descent, Equation, Lemma, Pass, Ranking }
 import ./linear { Linear, whole }
 import ./loops { Branch, Loop }
-import ./syntax { eat_keyword, expect_keyword, expression_text, next_offset, read_expression }
+import ./syntax { expression_text, read_expression }
+import ./tokens { eat_keyword, eat_token, expect_keyword, expect_token, next_byte, next_offset }
 
 pub fn condition_name(position: Int) -> Text { "c{position + 1}" }
 pub fn score_name(position: Int) -> Text { "score{position + 1}" }
@@ -88,7 +89,7 @@ fn values_text(variables: [Text], values: [Integer]) -> Text {
 
 // The loop supplies the names that the certificate may use.
 pub fn parse(subject: Loop, text: Str) -> Certificate {
-  var input = syntax.scanner(text)
+  var input = tokens.scanner(text)
   certificate: Certificate = if eat_keyword(edit input, "stops") {
     :stops(read_ranking(edit input, subject))
   } else if eat_keyword(edit input, "endless") {
@@ -97,14 +98,14 @@ pub fn parse(subject: Loop, text: Str) -> Certificate {
     fail input.error("expected `stops` or `endless`")
   }
 
-  if input.skip_to_token() is not none { fail input.error("expected `branch`") }
+  if next_byte(edit input) is not none { fail input.error("expected `branch`") }
   certificate
 }
 
 fn read_ranking(edit input: Scanner, subject: Loop) -> Ranking {
   var scores = List<Linear>(), proofs = List<BranchProof>()
   while eat_keyword(edit input, score_name(scores.size)) {
-    input.expect_token("=")
+    expect_token(edit input, "=")
     scores.push(read_expression(edit input, subject.variables))
   }
 
@@ -123,7 +124,7 @@ fn read_ranking(edit input: Scanner, subject: Loop) -> Ranking {
 
 fn read_branch_position(edit input: Scanner, subject: Loop) -> Size {
   start = next_offset(edit input)
-  number = syntax.read_number(edit input)
+  number = tokens.read_number(edit input)
   if number.to_int() is some(small) and 1 <= small <= subject.branches.size { return small - 1 }
   fail input.error_at(start, "the loop has no branch {number}")
 }
@@ -139,7 +140,7 @@ fn read_proof(
   while eat_keyword(edit input, "let") {
     name = condition_name(names.size)
     expect_keyword(edit input, name)
-    input.expect_token("=")
+    expect_token(edit input, "=")
     condition = read_expression(edit input, variables)
     lemmas.push(Lemma { condition, equation: read_equation(edit input, name, names) })
     names.push(name)
@@ -158,7 +159,7 @@ fn read_proof(
 // Returns the position of the score that's lowered, or none for a branch that never runs.
 fn read_outcome(edit input: Scanner, score_count: Size) -> Size? {
   if eat_keyword(edit input, "lowers") {
-    return syntax.read_known_name(edit input, List.filled_by(score_count, at => score_name(at)))
+    return tokens.read_known_name(edit input, List.filled_by(score_count, at => score_name(at)))
   }
 
   if eat_keyword(edit input, "never") and eat_keyword(edit input, "runs") { return none }
@@ -167,13 +168,13 @@ fn read_outcome(edit input: Scanner, score_count: Size) -> Size? {
 
 fn read_equation(edit input: Scanner, quantity: Str, conditions: [Text]) -> Equation {
   var scale = whole(1)
-  if quantity != "0" and syntax.is_at_number(edit input) {
-    scale = syntax.read_number(edit input)
-    input.expect_token("*")
+  if quantity != "0" and tokens.is_at_number(edit input) {
+    scale = tokens.read_number(edit input)
+    expect_token(edit input, "*")
   }
 
   expect_keyword(edit input, quantity)
-  input.expect_token("=")
+  expect_token(edit input, "=")
   Equation { scale, sum: read_expression(edit input, conditions) }
 }
 
@@ -193,11 +194,11 @@ fn read_cycle(edit input: Scanner, subject: Loop) -> Cycle {
 fn read_values(edit input: Scanner, variables: [Text]) -> List<Integer> {
   var values = List<Integer>()
   for at, name in variables {
-    if at > 0 { input.expect_token(",") }
+    if at > 0 { expect_token(edit input, ",") }
     expect_keyword(edit input, name)
-    input.expect_token("=")
-    is_negative = input.eat_token("-")
-    size = syntax.read_number(edit input)
+    expect_token(edit input, "=")
+    is_negative = eat_token(edit input, "-")
+    size = tokens.read_number(edit input)
     values.push(if is_negative { size.neg() } else { size })
   }
 

@@ -1,12 +1,13 @@
 import ./loop_text
 import ./syntax
+import ./tokens
 
 const names: List<Text> = ["x", "y"]
 
 fn branches(text: Str) -> List<Branch> { loop_text.parse("variables x, y {text}").branches }
 
 fn bound_for(guard: Str, quantity: Str, least: u8) -> Text {
-  var input = syntax.scanner(quantity)
+  var input = tokens.scanner(quantity)
   goal = syntax.read_expression(edit input, names)
   equation = show_at_least(branches("when {guard}: skip")[0].guard, goal, least) else return "none"
   "{equation.scale} * it = {syntax.expression_text(equation.sum, ["c1", "c2"])}"

@@ -2,7 +2,8 @@
 import scan { Scanner }
 import ./linear { Linear, whole }
 import ./loops { Branch, Loop }
-import ./syntax { eat_keyword, expect_keyword, next_offset, read_expression }
+import ./syntax { read_expression }
+import ./tokens { eat_keyword, eat_token, expect_keyword, expect_token, next_byte, next_offset }
 
 const keywords: List<Text> = ["variables", "while", "when", "and", "or", "true", "skip"]
 
@@ -17,7 +18,7 @@ table Comparison | symbol: Str {
 }
 
 pub fn parse(text: Str) -> Loop {
-  var input = syntax.scanner(text)
+  var input = tokens.scanner(text)
   variables = read_variables(edit input)
   shared_guard = if eat_keyword(edit input, "while") {
     read_guard(edit input, variables)
@@ -29,9 +30,9 @@ pub fn parse(text: Str) -> Loop {
   loop {
     expect_keyword(edit input, "when")
     guard = shared_guard + read_guard(edit input, variables)
-    input.expect_token(":")
+    expect_token(edit input, ":")
     branches.push(Branch { guard, update: read_update(edit input, variables) })
-    if input.skip_to_token() is none { return Loop { variables, branches } }
+    if next_byte(edit input) is none { return Loop { variables, branches } }
   }
 }
 
@@ -40,11 +41,11 @@ fn read_variables(edit input: Scanner) -> List<Text> {
   var variables = List<Text>()
   loop {
     start = next_offset(edit input)
-    name = syntax.read_name(edit input)
+    name = tokens.read_name(edit input)
     if keywords.has(name) { fail input.error_at(start, "`{name}` can't name a variable") }
     if variables.has(name) { fail input.error_at(start, "`{name}` is declared twice") }
     variables.push(name)
-    if not input.eat_token(",") { return variables }
+    if not eat_token(edit input, ",") { return variables }
   }
 }
 
@@ -76,12 +77,12 @@ fn read_chain(edit input: Scanner, variables: [Text]) -> List<Linear> {
 
 fn read_comparison(edit input: Scanner) -> Comparison? {
   start = next_offset(edit input)
-  if input.eat("!=") {
+  if eat_token(edit input, "!=") {
     fail input.error_at(start, "in place of `!=`, write one branch with < and one with >")
   }
 
   for comparison in Comparison.all {
-    if input.eat(comparison.symbol) { return comparison }
+    if eat_token(edit input, comparison.symbol) { return comparison }
   }
 
   none
@@ -119,15 +120,15 @@ fn read_update(edit input: Scanner, variables: [Text]) -> List<Linear> {
   if eat_keyword(edit input, "skip") { return update }
   loop {
     start = next_offset(edit input)
-    target = syntax.read_known_name(edit input, variables)
+    target = tokens.read_known_name(edit input, variables)
     name = variables[target]
     if updated.has(target) { fail input.error_at(start, "`{name}` is updated twice") }
     updated.add(target)
-    if not (input.eat("'") and input.eat_token("=")) {
+    if not (input.eat("'") and eat_token(edit input, "=")) {
       fail input.error_at(start, "expected an update, as in {name}' = {name} + 1")
     }
 
     update[target] = read_expression(edit input, variables)
-    if not input.eat_token(",") { return update }
+    if not eat_token(edit input, ",") { return update }
   }
 }

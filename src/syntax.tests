@@ -4,8 +4,9 @@ import ./samples { Sampler }
 const names: List<Text> = ["x", "y", "z"]
 
 fn parsed(text: Str, variables: [Text] = names) -> Linear {
-  var input = scanner(text)
+  var input = tokens.scanner(text)
   expression = read_expression(edit input, variables)
+  _ = next_byte(edit input)
   input.expect_end()
   expression
 }

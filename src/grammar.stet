@@ -1,7 +1,9 @@
 // What a loop's text means, for the readers' claims. README.md says the same in words. None of this
 // is built into the program, and it must share no code with the readers.
 //
-// Each `text` is what's left to read. It starts at a token, except in `from_token`.
+// Each `text` is what's left to read. It starts at a token, except in `from_token`. A result of
+// none means that the text doesn't follow the format.
+import ./linear { State }
 
 const blanks = ascii_set(" \t\n\u{c}\r")
 const word_bytes = ascii_set_where(c => c.is_letter() or c.is_digit() or c == '_')
@@ -31,4 +33,86 @@ pub spec fn past(text: [u8], token: [u8]) -> [u8] {
   claim result.size <= max(text.size - token.size, 0)
 
   from_token(text[min(token.size, text.size)..])
+}
+
+pub spec fn past_symbol(text: [u8], symbol: [u8]) -> [u8]? {
+  if text.starts_with(symbol) { past(text, symbol) } else { none }
+}
+
+// The position of the variable that a word names.
+pub spec fn position(word: [u8], names: [Text]) -> Int? {
+  names.find_where(name => name.bytes == word)
+}
+
+// What an expression is worth in a state, and the text that follows it.
+pub spec data Amount { value: Int, rest: List<u8> }
+
+// sum = product { ("+" | "-") product }
+pub spec fn sum(text: [u8], names: [Text], state: State) -> Amount? {
+  decreases (text.size, 3)
+  claim if result is some(amount) { amount.rest.size <= text.size }
+
+  more_terms(try product(text, names, state), names, state)
+}
+
+pub spec fn more_terms(left: Amount, names: [Text], state: State) -> Amount? {
+  decreases (left.rest.size, 0)
+  claim if result is some(amount) { amount.rest.size <= left.rest.size }
+
+  if left.rest.starts_with("+") {
+    right = try product(past(left.rest, "+"), names, state)
+    more_terms(Amount { ..right, value: left.value + right.value }, names, state)
+  } else if left.rest.starts_with("-") {
+    right = try product(past(left.rest, "-"), names, state)
+    more_terms(Amount { ..right, value: left.value - right.value }, names, state)
+  } else {
+    left
+  }
+}
+
+// product = factor { "*" factor }
+pub spec fn product(text: [u8], names: [Text], state: State) -> Amount? {
+  decreases (text.size, 2)
+  claim if result is some(amount) { amount.rest.size <= text.size }
+
+  more_factors(try factor(text, names, state), names, state)
+}
+
+pub spec fn more_factors(left: Amount, names: [Text], state: State) -> Amount? {
+  decreases (left.rest.size, 0)
+  claim if result is some(amount) { amount.rest.size <= left.rest.size }
+
+  if not left.rest.starts_with("*") { return left }
+  right = try factor(past(left.rest, "*"), names, state)
+  more_factors(Amount { ..right, value: left.value * right.value }, names, state)
+}
+
+// factor = "-" factor | operand
+pub spec fn factor(text: [u8], names: [Text], state: State) -> Amount? {
+  decreases (text.size, 1)
+  claim if result is some(amount) { amount.rest.size <= text.size }
+
+  if not text.starts_with("-") { return operand(text, names, state) }
+  inner = try factor(past(text, "-"), names, state)
+  Amount { ..inner, value: -inner.value }
+}
+
+// operand = "(" sum ")" | number | name
+pub spec fn operand(text: [u8], names: [Text], state: State) -> Amount? {
+  decreases (text.size, 0)
+  claim if result is some(amount) { amount.rest.size <= text.size }
+
+  if text.starts_with("(") {
+    inner = try sum(past(text, "("), names, state)
+    return Amount { ..inner, rest: try past_symbol(inner.rest, ")") }
+  }
+
+  word = first_word(text)
+  value = if is_number(word) {
+    value_of_digits(word, 10)
+  } else {
+    state.at(try position(word, names))
+  }
+
+  Amount { value, rest: past(text, word) }
 }

@@ -57,11 +57,20 @@ pub fn zero() -> Linear {
 }
 
 pub fn variable(position: Size) -> Linear {
+  claim every state: State { result.value(state) == state.at(position) }
+
   Linear { coefficients: List.filled(position, whole(0)) + [whole(1)], constant: whole(0) }
 }
 
 // The expressions that leave each of `count` variables as it is.
-pub fn identity(count: Size) -> List<Linear> { List.filled_by(count, at => variable(at)) }
+pub fn identity(count: Size) -> List<Linear> {
+  claim result.size == count
+  claim every state: State {
+    every at, expression in result { expression.value(state) == state.at(at) }
+  }
+
+  List.filled_by(count, at => variable(at))
+}
 
 pub fn Linear.coefficient(self, position: Size) -> Integer {
   claim result.value() == item_value(@coefficients, position)

@@ -1,18 +1,40 @@
 // Reads and writes the linear expressions that loops and certificates are made of.
 import big { Integer }
 import scan { Scanner }
-import ./linear { Linear, whole }
-import ./tokens { eat_token, expect_token, next_byte, next_offset }
+import ./grammar { Amount }
+import ./linear { Linear, State, whole }
+import ./tokens { eat_token, expect_token, next_byte, next_offset, unread }
+
+// An expression that has just been read, in the grammar's terms.
+pub spec fn amount(expression: Linear, input: Scanner, state: State) -> Amount {
+  Amount { value: expression.value(state), rest: unread(input) }
+}
 
 pub fn read_expression(edit input: Scanner, names: [Text]) -> Linear {
+  claim if succeeds {
+    every state: State {
+      grammar.sum(unread(old input), names, state) == amount(result, input, state)
+    }
+  }
+
   read_sum(edit input, names) catch TooDeep(_) { fail input.error("too many nested parentheses") }
 }
 
 fn read_sum(edit input: Scanner, names: [Text]) -> Linear {
   max_depth 1000  // This keeps a damaged file from overflowing the stack.
+  claim if succeeds {
+    every state: State {
+      grammar.sum(unread(old input), names, state) == amount(result, input, state)
+    }
+  }
 
   var total = read_product(edit input, names)
   loop {
+    invariant every state: State {
+      grammar.sum(unread(old input), names, state)
+        == grammar.more_terms(amount(total, input, state), names, state)
+    }
+
     if eat_token(edit input, "+") {
       total = total.plus(read_product(edit input, names))
     } else if eat_token(edit input, "-") {
@@ -24,9 +46,20 @@ fn read_sum(edit input: Scanner, names: [Text]) -> Linear {
 }
 
 fn read_product(edit input: Scanner, names: [Text]) -> Linear {
+  claim if succeeds {
+    every state: State {
+      grammar.product(unread(old input), names, state) == amount(result, input, state)
+    }
+  }
+
   start = next_offset(edit input)
   var product = read_factor(edit input, names)
   while eat_token(edit input, "*") {
+    invariant every state: State {
+      grammar.product(unread(old input), names, state)
+        == grammar.more_factors(amount(product, input, state), names, state)
+    }
+
     factor = read_factor(edit input, names)
     if factor.is_constant() {
       product = product.times(factor.constant)
@@ -42,12 +75,34 @@ fn read_product(edit input: Scanner, names: [Text]) -> Linear {
 }
 
 fn read_factor(edit input: Scanner, names: [Text]) -> Linear {
+  claim if succeeds {
+    every state: State {
+      grammar.factor(unread(old input), names, state) == amount(result, input, state)
+    }
+  }
+
   var sign = 1
-  while eat_token(edit input, "-") { sign = -sign }
+  while eat_token(edit input, "-") {
+    invariant every state: State {
+      if grammar.factor(unread(input), names, state) is some(inner) {
+        grammar.factor(unread(old input), names, state)
+          == Amount { ..inner, value: sign * inner.value }
+      }
+    }
+
+    sign = -sign
+  }
+
   read_operand(edit input, names).times(whole(sign))
 }
 
 fn read_operand(edit input: Scanner, names: [Text]) -> Linear {
+  claim if succeeds {
+    every state: State {
+      grammar.operand(unread(old input), names, state) == amount(result, input, state)
+    }
+  }
+
   if eat_token(edit input, "(") {
     inner = read_sum(edit input, names)
     expect_token(edit input, ")")

@@ -104,6 +104,14 @@ pub fn read_name(edit input: Scanner) -> Text {
 
 // Reads one of the names, and returns its position among them.
 pub fn read_known_name(edit input: Scanner, names: [Text]) -> Size {
+  spec text = unread(old input)
+  claim if succeeds {
+    result == grammar.position(first_word(text), names)
+      and result < names.size
+      and grammar.is_name(first_word(text))
+      and input.rest == text[first_word(text).size..]
+  }
+
   start = next_offset(edit input)
   name = read_name(edit input)
   names.find(name) else fail input.error_at(start, "`{name}` isn't declared")

@@ -116,3 +116,56 @@ pub spec fn operand(text: [u8], names: [Text], state: State) -> Amount? {
 
   Amount { value, rest: past(text, word) }
 }
+
+// Whether a guard, or a part of one, holds in a state, and the text that follows it.
+pub spec data Truth { holds: Bool, rest: List<u8> }
+
+// guard = clause { "and" clause }
+//
+// `so_far` says whether the clauses before this text hold.
+pub spec fn guard(so_far: Bool, text: [u8], names: [Text], state: State) -> Truth? {
+  decreases text.size
+  claim if result is some(truth) { truth.rest.size <= text.size }
+
+  first = try clause(text, names, state)
+  holds = so_far and first.holds
+  if first_word(first.rest) != "and" { return Truth { holds, rest: first.rest } }
+  guard(holds, past(first.rest, "and"), names, state)
+}
+
+// clause = "true" | chain
+pub spec fn clause(text: [u8], names: [Text], state: State) -> Truth? {
+  claim if result is some(truth) { truth.rest.size <= text.size }
+
+  if first_word(text) == "true" { return Truth { holds: true, rest: past(text, "true") } }
+  chain(text, names, state)
+}
+
+// chain = sum sign sum { sign sum }
+pub spec fn chain(text: [u8], names: [Text], state: State) -> Truth? {
+  left = try sum(text, names, state)
+  if first_sign(left.rest) is none { return none }
+  more_links(true, left, names, state)
+}
+
+pub spec fn more_links(so_far: Bool, left: Amount, names: [Text], state: State) -> Truth? {
+  decreases left.rest.size
+  claim if result is some(truth) { truth.rest.size <= left.rest.size }
+
+  sign = first_sign(left.rest) else return Truth { holds: so_far, rest: left.rest }
+  right = try sum(past(left.rest, sign), names, state)
+  more_links(so_far and is_related(left.value, sign, right.value), right, names, state)
+}
+
+pub spec fn first_sign(text: [u8]) -> [u8]? {
+  claim if result is some(sign) { 0 < sign.size <= text.size }
+
+  if text.starts_with("<=") { return "<=".bytes }
+  if text.starts_with(">=") { return ">=".bytes }
+  if text.starts_with("==") { return "==".bytes }
+  if text.first() is some('<' | '=' | '>') { text[..1] } else { none }
+}
+
+pub spec fn is_related(left: Int, sign: [u8], right: Int) -> Bool {
+  sign.has(if left < right { '<' } else if left > right { '>' } else { '=' })
+}

@@ -1,9 +1,12 @@
 // Reads a loop. README.md describes the format.
 import scan { Scanner }
-import ./linear { Linear, whole }
-import ./loops { Branch, Loop }
+import ./grammar { Truth }
+import ./linear { Linear, State, whole }
+import ./loops { Branch, Loop, all_hold }
 import ./syntax { read_expression }
-import ./tokens { eat_keyword, eat_token, expect_keyword, expect_token, next_byte, next_offset }
+import ./tokens {
+  eat_keyword, eat_token, expect_keyword, expect_token, next_byte, next_offset, unread,
+}
 
 const keywords: List<Text> = ["variables", "while", "when", "and", "or", "true", "skip"]
 
@@ -49,9 +52,25 @@ fn read_variables(edit input: Scanner) -> List<Text> {
   }
 }
 
+// Conditions that have just been read, in the grammar's terms.
+spec fn truth(conditions: [Linear], input: Scanner, state: State) -> Truth {
+  Truth { holds: all_hold(conditions, state), rest: unread(input) }
+}
+
 fn read_guard(edit input: Scanner, variables: [Text]) -> List<Linear> {
+  claim if succeeds {
+    every state: State {
+      grammar.guard(true, unread(old input), variables, state) == truth(result, input, state)
+    }
+  }
+
   var guard = List<Linear>()
   loop {
+    invariant every state: State {
+      grammar.guard(true, unread(old input), variables, state)
+        == grammar.guard(all_hold(guard, state), unread(input), variables, state)
+    }
+
     if not eat_keyword(edit input, "true") { guard.append(read_chain(edit input, variables)) }
     start = next_offset(edit input)
     if eat_keyword(edit input, "or") {
@@ -64,8 +83,28 @@ fn read_guard(edit input: Scanner, variables: [Text]) -> List<Linear> {
 
 // Reads one comparison, or a chain such as 0 <= i < n.
 fn read_chain(edit input: Scanner, variables: [Text]) -> List<Linear> {
+  claim if succeeds {
+    every state: State {
+      grammar.chain(unread(old input), variables, state) == truth(result, input, state)
+    }
+  }
+
   var conditions = List<Linear>(), left = read_expression(edit input, variables)
   while read_comparison(edit input) is some(comparison) {
+    invariant every state: State {
+      grammar.chain(unread(old input), variables, state)
+        == if conditions.is_empty() and grammar.first_sign(unread(input)) is none {
+          none
+        } else {
+          grammar.more_links(
+            all_hold(conditions, state),
+            syntax.amount(left, input, state),
+            variables,
+            state,
+          )
+        }
+    }
+
     right = read_expression(edit input, variables)
     conditions.append(conditions_for(left, comparison, right))
     left = right
@@ -76,6 +115,16 @@ fn read_chain(edit input: Scanner, variables: [Text]) -> List<Linear> {
 }
 
 fn read_comparison(edit input: Scanner) -> Comparison? {
+  spec text = unread(old input)
+  claim if succeeds {
+    if result is some(found) {
+      grammar.first_sign(text) == found.symbol.bytes
+        and unread(input) == grammar.past(text, found.symbol)
+    } else {
+      grammar.first_sign(text) is none and unread(input) == text
+    }
+  }
+
   start = next_offset(edit input)
   if eat_token(edit input, "!=") {
     fail input.error_at(start, "in place of `!=`, write one branch with < and one with >")
@@ -100,8 +149,8 @@ spec fn compares(left: Int, comparison: Comparison, right: Int) -> Bool {
 
 // Turns a comparison into expressions that are at least 0 exactly when it's true.
 fn conditions_for(left: Linear, comparison: Comparison, right: Linear) -> List<Linear> {
-  claim every state: linear.State {
-    loops.all_hold(result, state) == compares(left.value(state), comparison, right.value(state))
+  claim every state: State {
+    all_hold(result, state) == compares(left.value(state), comparison, right.value(state))
   }
 
   one = linear.constant(whole(1))

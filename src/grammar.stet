@@ -4,6 +4,7 @@
 // Each `text` is what's left to read. It starts at a token, except in `from_token`. A result of
 // none means that the text doesn't follow the format.
 import ./linear { State }
+import ./loops { Branch, Loop }
 
 const blanks = ascii_set(" \t\n\u{c}\r")
 const word_bytes = ascii_set_where(c => c.is_letter() or c.is_digit() or c == '_')
@@ -168,4 +169,128 @@ pub spec fn first_sign(text: [u8]) -> [u8]? {
 
 pub spec fn is_related(left: Int, sign: [u8], right: Int) -> Bool {
   sign.has(if left < right { '<' } else if left > right { '>' } else { '=' })
+}
+
+// The values that an update leaves in the variables, and the text that follows it.
+pub spec data Change { values: List<Int>, rest: List<u8> }
+
+// update = "skip" | assignments
+pub spec fn update(text: [u8], names: [Text], state: State) -> Change? {
+  claim if result is some(change) { change.rest.size <= text.size }
+
+  unchanged = range_list(0, names.size).map(at => state.at(at))
+  if first_word(text) == "skip" {
+    return Change { values: unchanged, rest: past(text, "skip") }
+  }
+
+  assignments(unchanged, [], text, names, state)
+}
+
+// assignments = name "'" "=" sum [ "," assignments ]
+//
+// The mark touches its name, no name comes twice, and every sum is of the values before the update.
+pub spec fn assignments(
+  so_far: [Int],
+  assigned: [Int],
+  text: [u8],
+  names: [Text],
+  state: State,
+) -> Change? {
+  decreases text.size
+  claim if result is some(change) { change.rest.size <= text.size }
+
+  name = first_word(text)
+  target = try position(name, names)
+  if assigned.has(target) or target >= so_far.size { return none }
+  right = try sum(try past_symbol(try past_symbol(text[name.size..], "'"), "="), names, state)
+  values = so_far.with_item_at(target, right.value)
+  if not right.rest.starts_with(",") { return Change { values, rest: right.rest } }
+  assignments(values, assigned + [target], past(right.rest, ","), names, state)
+}
+
+// The names that are declared, and the text that follows them.
+pub spec data Declaration { names: List<List<u8>>, rest: List<u8> }
+
+// declaration = name [ "," declaration ]
+pub spec fn declaration(so_far: [List<u8>], text: [u8]) -> Declaration? {
+  decreases text.size
+
+  name = first_word(text)
+  if not is_name(name) or is_keyword(name) or so_far.has(name) { return none }
+  rest = past(text, name)
+  if not rest.starts_with(",") { return Declaration { names: so_far + [name], rest } }
+  declaration(so_far + [name], past(rest, ","))
+}
+
+spec fn is_keyword(word: [u8]) -> Bool {
+  word == "variables"
+    or word == "while"
+    or word == "when"
+    or word == "and"
+    or word == "or"
+    or word == "true"
+    or word == "skip"
+}
+
+// Whether a branch can run in a state, and the state that it would lead to.
+pub spec data Move { can_run: Bool, after: State }
+
+// A branch's move, and the text that follows it.
+pub spec data Choice { move: Move, rest: List<u8> }
+
+// branch = "when" guard ":" update
+//
+// `is_allowed` says whether the `while` line holds.
+pub spec fn branch(is_allowed: Bool, text: [u8], names: [Text], state: State) -> Choice? {
+  claim if result is some(choice) { choice.rest.size < text.size }
+
+  if first_word(text) != "when" { return none }
+  condition = try guard(true, past(text, "when"), names, state)
+  change = try update(try past_symbol(condition.rest, ":"), names, state)
+  move = Move { can_run: is_allowed and condition.holds, after: State { values: change.values } }
+  Choice { move, rest: change.rest }
+}
+
+// branches = branch [ branches ], to the end of the text
+pub spec fn branches(
+  so_far: [Move],
+  is_allowed: Bool,
+  text: [u8],
+  names: [Text],
+  state: State,
+) -> [Move]? {
+  decreases text.size
+
+  first = try branch(is_allowed, text, names, state)
+  moves = so_far + [first.move]
+  if first.rest.is_empty() { moves } else { branches(moves, is_allowed, first.rest, names, state) }
+}
+
+// body = [ "while" guard ] branches
+pub spec fn body(text: [u8], names: [Text], state: State) -> [Move]? {
+  if first_word(text) != "while" { return branches([], true, text, names, state) }
+  condition = try guard(true, past(text, "while"), names, state)
+  branches([], condition.holds, condition.rest, names, state)
+}
+
+pub spec fn move_of(parsed: Branch, state: State) -> Move {
+  Move { can_run: parsed.can_run(state), after: parsed.after(state) }
+}
+
+pub spec fn moves_of(parsed: [Branch], state: State) -> [Move] {
+  parsed.map(each => move_of(each, state))
+}
+
+// loop = "variables" declaration body
+//
+// The whole text follows the format, and the loop has its variables and branches, in their order.
+// In every state, each branch can run just when the text says, and leads where the text says.
+pub spec fn describes(whole_text: [u8], subject: Loop) -> Bool {
+  text = from_token(whole_text)
+  first_word(text) == "variables"
+    and declaration([], past(text, "variables")) is some(declared)
+    and declared.names == subject.variables.map(name => name.bytes)
+    and every state: State {
+      body(declared.rest, subject.variables, state) == moves_of(subject.branches, state)
+    }
 }

@@ -1,6 +1,6 @@
 // Reads a loop. README.md describes the format.
 import scan { Scanner }
-import ./grammar { Truth }
+import ./grammar { Change, Truth }
 import ./linear { Linear, State, whole }
 import ./loops { Branch, Loop, all_hold }
 import ./syntax { read_expression }
@@ -21,8 +21,11 @@ table Comparison | symbol: Str {
 }
 
 pub fn parse(text: Str) -> Loop {
+  claim if succeeds { grammar.describes(text, result) }
+
   var input = tokens.scanner(text)
   variables = read_variables(edit input)
+  spec body = unread(input)
   shared_guard = if eat_keyword(edit input, "while") {
     read_guard(edit input, variables)
   } else {
@@ -31,18 +34,40 @@ pub fn parse(text: Str) -> Loop {
 
   var branches = List<Branch>()
   loop {
-    expect_keyword(edit input, "when")
-    guard = shared_guard + read_guard(edit input, variables)
-    expect_token(edit input, ":")
-    branches.push(Branch { guard, update: read_update(edit input, variables) })
+    invariant every state: State {
+      grammar.body(body, variables, state) == grammar.branches(
+        grammar.moves_of(branches, state),
+        all_hold(shared_guard, state),
+        unread(input),
+        variables,
+        state,
+      )
+    }
+
+    spec earlier = branches
+    branches.push(read_branch(edit input, variables, shared_guard))
+    prove every state: State {
+      grammar.moves_of(branches, state)
+        == grammar.moves_of(earlier, state) + [grammar.move_of(branches[earlier.size], state)]
+    }
+
     if next_byte(edit input) is none { return Loop { variables, branches } }
   }
 }
 
 fn read_variables(edit input: Scanner) -> List<Text> {
+  spec declared = grammar.declaration([], grammar.past(unread(old input), "variables"))
+  claim if succeeds {
+    grammar.first_word(unread(old input)) == "variables"
+      and declared
+        == grammar.Declaration { names: result.map(name => name.bytes), rest: unread(input) }
+  }
+
   expect_keyword(edit input, "variables")
   var variables = List<Text>()
   loop {
+    invariant declared == grammar.declaration(variables.map(each => each.bytes), unread(input))
+
     start = next_offset(edit input)
     name = tokens.read_name(edit input)
     if keywords.has(name) { fail input.error_at(start, "`{name}` can't name a variable") }
@@ -50,6 +75,20 @@ fn read_variables(edit input: Scanner) -> List<Text> {
     variables.push(name)
     if not eat_token(edit input, ",") { return variables }
   }
+}
+
+fn read_branch(edit input: Scanner, variables: [Text], shared_guard: [Linear]) -> Branch {
+  claim if succeeds {
+    every state: State {
+      grammar.branch(all_hold(shared_guard, state), unread(old input), variables, state)
+        == grammar.Choice { move: grammar.move_of(result, state), rest: unread(input) }
+    }
+  }
+
+  expect_keyword(edit input, "when")
+  guard = shared_guard + read_guard(edit input, variables)
+  expect_token(edit input, ":")
+  Branch { guard, update: read_update(edit input, variables) }
 }
 
 // Conditions that have just been read, in the grammar's terms.
@@ -165,19 +204,46 @@ fn conditions_for(left: Linear, comparison: Comparison, right: Linear) -> List<L
 
 // A variable that isn't mentioned keeps its value.
 fn read_update(edit input: Scanner, variables: [Text]) -> List<Linear> {
+  claim if succeeds {
+    every state: State {
+      grammar.update(unread(old input), variables, state)
+        == Change { values: linear.values_of(result, state).values, rest: unread(input) }
+    }
+  }
+
   var update = linear.identity(variables.size), updated = Set<Int>()
   if eat_keyword(edit input, "skip") { return update }
   loop {
+    invariant update.size == variables.size
+    invariant every state: State {
+      grammar.update(unread(old input), variables, state) == grammar.assignments(
+        linear.values_of(update, state).values,
+        updated.keys(),
+        unread(input),
+        variables,
+        state,
+      )
+    }
+
     start = next_offset(edit input)
     target = tokens.read_known_name(edit input, variables)
     name = variables[target]
     if updated.has(target) { fail input.error_at(start, "`{name}` is updated twice") }
+    spec assigned = updated.keys()
+    prove not assigned.has(target)
     updated.add(target)
+    prove updated.keys() == assigned + [target]
     if not (input.eat("'") and eat_token(edit input, "=")) {
       fail input.error_at(start, "expected an update, as in {name}' = {name} + 1")
     }
 
+    spec earlier = update
     update[target] = read_expression(edit input, variables)
+    prove every state: State {
+      linear.values_of(update, state).values
+        == linear.values_of(earlier, state).values.with_item_at(target, update[target].value(state))
+    }
+
     if not eat_token(edit input, ",") { return update }
   }
 }

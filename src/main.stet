@@ -4,6 +4,7 @@ import io
 import system
 import ./budgets
 import ./certificates { Certificate }
+import ./grammar
 import ./loop_text
 import ./loops { Loop }
 import ./solver
@@ -31,6 +32,10 @@ fn read_text(file: cli.FileOrDash) -> Text {
 }
 
 fn read_loop(file: cli.FileOrDash) -> Loop {
+  claim if succeeds {
+    any read_text returned source { grammar.describes(source, result) }
+  }
+
   text = read_text(file)
   loop_text.parse(text) catch e {
     fail BadInput { message: "{file.text()}:{e.line}:{e.column}: {e.message}" }

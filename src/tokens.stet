@@ -66,6 +66,10 @@ pub fn eat_token(edit input: Scanner, symbol: Str) -> Bool {
 }
 
 pub fn expect_token(edit input: Scanner, symbol: Str) {
+  claim if succeeds {
+    grammar.past_symbol(unread(old input), symbol) == unread(input)
+  }
+
   if not eat_token(edit input, symbol) { fail input.error("expected `{symbol}`") }
 }
 
@@ -79,6 +83,11 @@ pub fn eat_keyword(edit input: Scanner, keyword: Str) -> Bool {
 }
 
 pub fn expect_keyword(edit input: Scanner, keyword: Str) {
+  spec text = unread(old input)
+  claim if succeeds {
+    first_word(text) == keyword and unread(input) == past(text, keyword)
+  }
+
   if not eat_keyword(edit input, keyword) { fail input.error("expected `{keyword}`") }
 }
 

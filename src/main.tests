@@ -86,6 +86,14 @@ test "check says what's wrong with a certificate" with scenarios {
       == rejected("in branch 1, the equation for drop1 has sides that aren't equal")
     expect run_command("check countdown -", input: flip_certificate)
       == rejected("pass 1 doesn't give the values that are listed")
+    expect run_command("check countdown -", input: countdown_certificate.replace("c1 + 1", "c1"))
+      == rejected("in branch 1, the equation for score1 has sides that aren't equal")
+    expect run_command("check flip -", input: "endless start x = 1")
+      == rejected("a cycle needs at least one pass")
+    expect run_command("check flip -", input: "endless start x = 1 branch 1 gives x = 2")
+      == rejected("the last values aren't the starting ones")
+    expect run_command("check flip -", input: "endless start x = +1")
+      == rejected("line 1, column 19: expected a number")
     expect run_command("check countdown -", input: "stops")
       == rejected("the certificate doesn't cover every branch")
     expect run_command("check countdown -", input: "")

@@ -73,6 +73,25 @@ echo "variables x when true: x' = 2*x - $huge" > large
 prove_and_check 1 large
 expect_text certificate "start x = $huge"
 
+# The same size in three variables and two branches, where a difference of 1 decides the verdict.
+edge() {
+  printf '%s\r\n' "variables x, y, z # with CR LF line ends" \
+    "when x > $huge*y and y >= $huge: x' = x - $huge*(y - $huge) - $1, z' = 2*$huge" \
+    "when $huge*z > $huge + 1: z' = z - $huge"
+}
+edge 1 > large
+prove_and_check 0 large
+expect_text certificate 'score2 = z'
+expect_text certificate "$huge*c2 = "
+edge 0 > large
+expect_exit 4 "$PROGRAM" check large certificate
+prove_and_check 1 large
+expect_text certificate "y = $huge,"
+
+printf "variables x\rwhen x > 0: x' = x - 1 # down\rwhen x < 0: skip\r" > hidden
+expect_exit 2 "$PROGRAM" prove hidden
+expect_text err "a comment's line must end with LF or CR LF"
+
 echo "variables x when $(printf '%0100000d' 0 | tr 0 '(')" > large
 expect_exit 2 "$PROGRAM" prove large
 expect_text err 'too many nested parentheses'

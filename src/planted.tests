@@ -61,6 +61,25 @@ pub fn traded(edit draw: Sampler, width: Size) -> Model {
   disguised(edit draw, width, branches)
 }
 
+// Each branch passes some of its counter to the next, and the last one moves all but 1 of the total
+// back to the first. So the first score has to be the total, which the branches only show together.
+pub fn relayed(edit draw: Sampler, width: Size) -> Model {
+  guard = linear.identity(width)
+  var branches = List<Branch>()
+  for at in 1..width {
+    amount = positive(edit draw)
+    var update = linear.identity(width)
+    update[at - 1].constant = amount.neg()
+    update[at].constant = amount
+    branches.push(Branch { guard, update })
+  }
+
+  var restart = List.filled(width, linear.zero())
+  restart[0] = Linear { coefficients: List.filled(width, whole(1)), constant: whole(-1) }
+  branches.push(Branch { guard, update: restart })
+  disguised(edit draw, width, branches)
+}
+
 // Each branch leads from one of `length` points to the next, and the last leads back to the first.
 pub fn cycling(edit draw: Sampler, width: Size, length: Size) -> Model {
   points = List.filled_by(length, _ => any_point(edit draw, width))

@@ -63,6 +63,13 @@ test "a list is found wherever one of up to five scores was planted" (seed: u64)
   expect score_count(planted.ranked(edit draw, width, length).source()) is not none
 }
 
+test "a list is found where it takes every branch to decide the first score" (seed: u64) {
+  set_time_limit(120s)
+  var draw = Sampler(seed)
+  width = draw.between(2, 6)
+  expect score_count(planted.relayed(edit draw, width).source()) is some(count) and count >= 2
+}
+
 test "one score is found wherever one was planted" (seed: u64) {
   set_time_limit(120s)
   var draw = Sampler(seed)

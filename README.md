@@ -34,7 +34,8 @@ does. The `while` line is optional, and adds its conditions to every guard.
 - A branch's updates happen at once, so `x' = y, y' = x` is a swap. Other variables keep their
   values, and `skip` changes nothing.
 - Expressions are linear. They have whole numbers of any size, `+`, `-`, `*` and parentheses.
-- `#` starts a comment, and line breaks mean nothing else. The same goes for certificates.
+- `#` starts a comment, and line breaks mean nothing else. A comment's line ends with LF or CR LF.
+  The same goes for certificates.
 
 ## Reading a certificate
 
@@ -97,19 +98,32 @@ do 100 dense branches in 10 variables, while 50 in 20 variables took 13 seconds.
 
 ## What's proved, and what's tested
 
-**Proved,** for numbers of any size, about the loop and the certificate as the program reads them:
+**Proved,** for numbers of any size, in every run that doesn't panic:
+- A loop that's accepted is the one that its text describes. The whole text follows the format, and
+  in every state, each branch can run just when its text says, and gives the values that its text
+  says. src/grammar.stet defines that meaning, from the bytes up, and is the part to read and trust.
 - If the checker accepts a `stops` certificate, then in every branch, from every state that its
   guard allows, a score falls from at least 0 and no earlier one rises (src/checker.stet). Such a
   loop has no infinite run (src/termination.stet).
-- If it accepts an `endless` certificate, the listed values follow one another by real passes and
-  end where they began, so the loop can go on forever.
-- A comparison becomes conditions that hold for exactly the same whole numbers.
+- If it accepts an `endless` certificate, the values that it read follow one another by real passes
+  and end where they began, so the loop can go on forever.
+- Neither command gives `stops` or `endless` without such a certificate for the loop that it read.
+  Each prints its report and nothing else, and exits with that verdict's code (src/main.stet).
 
 **Checked on every run:** `prove` writes its certificate, reads that text back, and has the checker
 judge it. It's proved that the solver gives no verdict but `unknown` without that. The searches
 aren't trusted, and if one proposed a wrong certificate, the program would panic and print no verdict.
 
-**Only tested:** reading loops and certificates from text, printing the report and choosing the exit
-code, that the checker accepts right certificates, and that the searches end and find what they
-should. The tests compare verdicts with a plain model that runs generated loops, and the simplex and
-whole-number solvers with brute force.
+**Only tested:**
+- That a valid loop isn't refused. The tests write generated loops in every form and layout that
+  the format has, and compare what's read with a plain model (src/models.tests).
+- That a comment can't hide a branch behind a lone CR or another unusual line break.
+- That a printed certificate means what this page says. The tests check each one as a person would,
+  without the program's reader or checker (src/audits.tests), for generated loops in up to five
+  variables, with numbers far beyond 64 bits. test/run.sh tries numbers of 10,000 digits.
+- That the checker accepts right certificates, including those written by hand.
+- That the searches end and find what they should, and prefer one score to a list. The tests plant
+  scores, lists and short cycles in generated loops (src/planted.tests), and allow a cycle to be
+  missed only where the search reaches its limit. They also compare with brute force: every small
+  score, every cycle in a box, and the simplex's and the whole-number solver's answers.
+- Reading the command line and the files, and the wording of messages.

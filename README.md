@@ -108,7 +108,7 @@ do 100 dense branches in 10 variables, while 50 in 20 variables took 13 seconds.
 - If it accepts an `endless` certificate, the values that it read follow one another by real passes
   and end where they began, so the loop can go on forever.
 - Neither command gives `stops` or `endless` without such a certificate for the loop that it read.
-  Each prints its report and nothing else, and exits with that verdict's code (src/main.stet).
+  Standard output is just the report, and the exit code is that verdict's (src/main.stet).
 
 **Checked on every run:** `prove` writes its certificate, reads that text back, and has the checker
 judge it. It's proved that the solver gives no verdict but `unknown` without that. The searches

@@ -61,6 +61,26 @@ test "a loop that has no score and no cycle is unknown, whether it stops or not"
   })
 }
 
+test "a search that gives up rules out no cycles, and more effort takes it further" with scenarios {
+  set_time_limit(120s)
+  sliver = """
+    variables x, y
+    when 940*x + 1101*y >= 6 and 804*x + 943*y <= 8 and x + y <= 6: skip
+    """
+  stdout = """
+    unknown
+
+    No score was found for branch 1.
+    No repeating state was found, but the search gave up even on cycles of 1 pass.
+    This shows neither that the loop stops nor that it's endless.
+
+    """
+  with_tool(() => {
+    expect run_command("prove - --effort 10", input: sliver).exit_code == 1
+    expect run_command("prove -", input: sliver) == CommandResult { exit_code: 3, stdout }
+  })
+}
+
 test "a long cycle is printed in full, and checks" with scenarios {
   with_tool(() => {
     scenarios.write_file("clock", "variables s when s < 3599: s' = s + 1 when s = 3599: s' = 0")

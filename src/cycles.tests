@@ -1,5 +1,7 @@
 import ./checker
 import ./loop_text
+import ./planted
+import ./samples { Sampler }
 
 // The start and the branches of a cycle that was found and passed the checker.
 fn cycle_for(branches: Str) -> Text {
@@ -31,6 +33,17 @@ test "each cycle of branches is tried in exactly one rotation" {
   for necklace_count in [3, 6, 11, 24, 51, 130] {
     paths = paths.flat_map(path => [0, 1, 2].filter_map(at => path.followed_by(subject, at)))
     expect paths.count(path => path.branches.size % path.period == 0) == necklace_count
+  }
+}
+
+test "a search that misses a cycle doesn't count that length as covered" (seed: u64) {
+  set_time_limit(120s)
+  var draw = Sampler(seed)
+  length = draw.between(1, 3)
+  subject = loop_text.parse(planted.cycling_in_sliver(edit draw, length).source())
+  match search(subject, List.filled_by(length, at => at), 1) {
+    :found(cycle) => expect checker.verify(subject, :endless(cycle)) succeeds
+    :none_found(longest) => expect longest < length
   }
 }
 

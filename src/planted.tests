@@ -101,6 +101,27 @@ pub fn cycling(edit draw: Sampler, width: Size, length: Size) -> Model {
   disguised(edit draw, width, branches)
 }
 
+// The first two counters stay in a small triangle, which mixing them stretches into a sliver whose
+// whole points are hard to find. The third goes around `length` values.
+pub fn cycling_in_sliver(edit draw: Sampler, length: Size) -> Model {
+  inside = any_point(edit draw, 3)
+  var sides = List<Linear>(), branches = List<Branch>()
+  for slopes in [[40, 40], [-40, 10], [10, -40]] {
+    coefficients = slopes.map(slope => whole(slope + draw.between(-9, 9)))
+    side = met_at(edit draw, Linear { coefficients, constant: whole(0) }, inside)
+    sides.push(side.plus(linear.constant(whole(20))))
+  }
+
+  for step in 0..length {
+    offset = linear.variable(2).minus(linear.constant(whole(step)))
+    var update = linear.identity(3)
+    update[2] = linear.constant(whole((step + 1) % length))
+    branches.push(Branch { guard: sides + [offset, offset.times(whole(-1))], update })
+  }
+
+  disguised(edit draw, 3, branches)
+}
+
 // The first counter falls by just `margin` where the second is at its floor, and by more above
 // that. So the loop stops if the margin is 1, and is endless if it's 0.
 pub fn on_the_edge(edit draw: Sampler, width: Size, margin: Int) -> Model {

@@ -8,7 +8,7 @@ import ./linear { Linear, whole }
 import ./loops { Loop }
 import ./whole_points
 
-// If none is found, `longest` is the most passes up to which every sequence was tried.
+// If none is found, `longest` is the most passes up to which every sequence was ruled out.
 pub type Outcome = found(Cycle) | none_found(longest: Int)
 
 // A sequence of branches, with what it needs of the starting values and what it makes of them.
@@ -21,7 +21,8 @@ type Path { branches: List<Int>, period: Int, conditions: List<Linear>, values: 
 // Uses only the branches at these positions, which are in rising order.
 pub fn search(subject: Loop, usable: [Int], effort: budgets.Effort) -> Outcome {
   width = subject.variables.size
-  var budget = Budget(effort), longest = 0
+  max_regions = budgets.max_regions(effort)
+  var budget = Budget(effort), longest = 0, has_given_up = false
   var paths: List<Path> = [
     Path { branches: [], period: 1, conditions: [], values: linear.identity(width) },
   ]
@@ -33,14 +34,12 @@ pub fn search(subject: Loop, usable: [Int], effort: budgets.Effort) -> Outcome {
         if budget.is_spent() { return :none_found(longest) }
         budget.spend_on(next.values)
         if whole_points.find(width, next.conditions, 1, edit budget) is :impossible { continue }
-        if next.branches.size % next.period == 0
-            and whole_points.find(
-              width,
-              next.round_trip(),
-              budgets.max_regions(effort),
-              edit budget,
-            ) is :found(start) {
-          return :found(traced(subject, start, next.branches))
+        if next.branches.size % next.period == 0 {
+          match whole_points.find(width, next.round_trip(), max_regions, edit budget) {
+            :found(start) => return :found(traced(subject, start, next.branches))
+            :gave_up => has_given_up = true
+            :impossible => {}
+          }
         }
 
         longer.push(next)
@@ -49,7 +48,7 @@ pub fn search(subject: Loop, usable: [Int], effort: budgets.Effort) -> Outcome {
 
     if budget.is_spent() { break }
     paths = longer
-    longest += 1
+    if not has_given_up { longest += 1 }
   }
 
   :none_found(longest)

@@ -42,12 +42,17 @@ fn unknown(open: [Int], longest_cycle: Int) -> Report {
   claim result.verdict == :unknown
 
   branches = if open.size == 1 { "branch" } else { "branches" }
-  passes = longest_cycle.with_noun("pass", "passes")
+  extent = if longest_cycle == 0 {
+    "but the search gave up even on cycles of 1 pass"
+  } else {
+    "in cycles of up to {longest_cycle.with_noun("pass", "passes")} or in sample runs"
+  }
+
   text = """
     unknown
 
     No score was found for {branches} {open.map(position => "{position + 1}").join(", ")}.
-    No repeating state was found, in cycles of up to {passes} or in sample runs.
+    No repeating state was found, {extent}.
     This shows neither that the loop stops nor that it's endless.
     """
   Report { verdict: :unknown, text }

@@ -21,6 +21,9 @@ expect cycle_for("when x > 0: x' = 2*x - 100000000000000000000")
 
 expect cycle_for("when x < 5: x' = x + 2 when x >= 5: x' = x - 3") == "2, 0 by [0, 0, 1, 0, 1]"
 
+// Any whole point of this strip repeats at once.
+expect cycle_for("when 1 <= 100*x - 61*y <= 2: skip").ends_with("by [0]")
+
 // The first repeats only at x = 10/3, and the second runs forever without repeating.
 expect cycle_for("when x > 0: x' = 10 - 2*x") == "none"
 expect cycle_for("when x > 0: x' = x + 1") == "none"

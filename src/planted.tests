@@ -101,6 +101,30 @@ pub fn cycling(edit draw: Sampler, width: Size, length: Size) -> Model {
   disguised(edit draw, width, branches)
 }
 
+// Nothing changes while each counter is in its own range, which may be narrow or have no top.
+pub fn resting_in_strips(edit draw: Sampler, width: Size) -> Model {
+  inside = any_point(edit draw, width)
+  var guard = List<Linear>()
+  for counter in linear.identity(draw.between(1, width)) {
+    guard.push(met_at(edit draw, counter, inside))
+    if not draw.one_in(3) {
+      guard.push(met_at(edit draw, counter.times(whole(-1)), inside))
+    }
+  }
+
+  disguised(edit draw, width, [Branch { guard, update: linear.identity(width) }])
+}
+
+// Nothing changes in a wedge, which has a side for each counter.
+pub fn resting_in_wedge(edit draw: Sampler, width: Size) -> Model {
+  var guard = List<Linear>()
+  for at in 0..width {
+    guard.push(any_linear(edit draw, at).plus(linear.variable(at).times(positive(edit draw))))
+  }
+
+  disguised(edit draw, width, [Branch { guard, update: linear.identity(width) }])
+}
+
 // The first two counters stay in a small triangle, which mixing them stretches into a sliver whose
 // whole points are hard to find. The third goes around `length` values.
 pub fn cycling_in_sliver(edit draw: Sampler, length: Size) -> Model {

@@ -186,6 +186,14 @@ test "the search doesn't give up on a fixed sample of planted cycles" {
   expect audited_verdict(edit draw, planted.cycling(edit draw, width, length)) == :endless
 }
 
+test "a state that repeats in a strip or a wedge is found, however slanted that is" (seed: u64) {
+  set_time_limit(120s)
+  var draw = Sampler(seed)
+  width = draw.between(2, 4)
+  expect audited_verdict(edit draw, planted.resting_in_strips(edit draw, width)) == :endless
+  expect audited_verdict(edit draw, planted.resting_in_wedge(edit draw, width)) == :endless
+}
+
 test "a short cycle that the search gives up on is unknown, until it has more effort" {
   set_time_limit(120s)
   subject = loop_text.parse("""

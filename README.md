@@ -89,9 +89,9 @@ Others run forever without repeating.
 
 The search for a cycle is also bounded. It solves for short cycles, and runs the loop from sample
 values to find long ones. `prove FILE --effort 10` gives it ten times the budget. That counts work
-and not time, so the verdict is the same on every machine. Even a short cycle can be missed, if the
-whole numbers that meet its guards are hard to find. "Cycles of up to 9 passes" in the report means
-that the search ruled out all of those, and gave up on none. That has no certificate.
+and not time, so the verdict is the same on every machine. Even a short cycle can be missed, if its
+guards leave only a sliver, such as a long, thin triangle. "Cycles of up to 9 passes" in the report
+means that the search ruled out all of those, and gave up on none. That has no certificate.
 
 Loops like the examples take well under a second, and 5,000 simple branches take a few seconds. So
 do 100 dense branches in 10 variables, while 50 in 20 variables took 13 seconds.
@@ -124,7 +124,7 @@ aren't trusted, and if one proposed a wrong certificate, the program would panic
 - That the checker accepts right certificates, including those written by hand.
 - That the searches end and find what they should, and prefer one score to a list. The tests plant
   scores, lists and short cycles in generated loops (src/planted.tests), and allow a cycle to be
-  missed only where the search reaches its limit. They also compare with brute force: every small
-  score, every cycle in a box, and the simplex's and the whole-number solver's answers.
+  missed only in a thin triangle. They also compare with brute force: every small score, every
+  cycle in a box, and the simplex's and the whole-number solver's answers.
 - That `unknown` doesn't count a length of cycle that the search gave up on.
 - Reading the command line and the files, and the wording of messages.

@@ -33,7 +33,7 @@ pub fn search(subject: Loop, usable: [Int], effort: budgets.Effort) -> Outcome {
         next = path.followed_by(subject, position) else continue
         if budget.is_spent() { return :none_found(longest) }
         budget.spend_on(next.values)
-        if whole_points.find(width, next.conditions, 1, edit budget) is :impossible { continue }
+        if whole_points.is_plainly_impossible(width, next.conditions, edit budget) { continue }
         if next.branches.size % next.period == 0 {
           match whole_points.find(width, next.round_trip(), max_regions, edit budget) {
             :found(start) => return :found(traced(subject, start, next.branches))

@@ -49,15 +49,3 @@ test "a search that misses a cycle doesn't count that length as covered" (seed: 
     :none_found(longest) => expect longest < length
   }
 }
-
-// The search for whole numbers reaches its limit on this sequence of branches, and settles nothing.
-pub fn gives_up_on(subject: Loop, branches: [Int]) -> Bool {
-  width = subject.variables.size
-  var path = Path { branches: [], period: 1, conditions: [], values: linear.identity(width) }
-  for at in branches {
-    path = path.followed_by(subject, at) else panic("not the first rotation")
-  }
-
-  var budget = Budget(1)
-  whole_points.find(width, path.round_trip(), budgets.max_regions(1), edit budget) is :gave_up
-}

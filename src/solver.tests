@@ -164,20 +164,7 @@ test "a loop with a planted cycle gets values that return as printed" (seed: u64
   set_time_limit(120s)
   var draw = Sampler(seed)
   (width, length) = (draw.between(1, 5), draw.between(1, 3))
-  model = planted.cycling(edit draw, width, length)
-  verdict = audited_verdict(edit draw, model)
-
-  // The search is bounded, and gives up on about one of these in 1,000. Nothing else excuses a
-  // miss.
-  subject = loop_text.parse(model.source())
-  orders: List<List<Int>> = if length == 3 {
-    [[0, 1, 2], [0, 2, 1]]
-  } else {
-    [List.filled_by(length, at => at)]
-  }
-
-  expect verdict == :endless
-    or (verdict == :unknown and orders.any(order => cycles.gives_up_on(subject, order)))
+  expect audited_verdict(edit draw, planted.cycling(edit draw, width, length)) == :endless
 }
 
 test "the search doesn't give up on a fixed sample of planted cycles" {
@@ -194,7 +181,7 @@ test "a state that repeats in a strip or a wedge is found, however slanted that 
   expect audited_verdict(edit draw, planted.resting_in_wedge(edit draw, width)) == :endless
 }
 
-test "a short cycle that the search gives up on is unknown, until it has more effort" {
+test "a short cycle whose guards make a narrow wedge is found" {
   set_time_limit(120s)
   subject = loop_text.parse("""
     variables x, y, z
@@ -204,8 +191,7 @@ test "a short cycle that the search gives up on is unknown, until it has more ef
       x' = 73*x + 180*y + 48*z - 63, y' = 571 - 648*x - 1619*y - 432*z,
       z' = 2322*x + 5805*y + 1549*z - 2048
     """)
-  expect cycles.gives_up_on(subject, [0, 1])
-  expect solve(subject, 1).verdict == :unknown
+  expect solve(subject, 1).verdict == :endless
   expect solve(subject, 10).verdict == :endless
 }
 

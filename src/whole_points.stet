@@ -12,10 +12,30 @@ pub type Outcome = found(List<Integer>) | impossible | gave_up
 // parameters give whole variables, and the other way around.
 type Region { conditions: List<Linear>, variables: List<Linear> }
 
-// An unbounded region can be split without end, so this examines at most `max_regions`.
+// Splitting on a variable suits a small region, but can creep along a slanted one for thousands of
+// steps. Splitting off a face makes a condition into an equation, which is then solved exactly.
+type Split = variable | face
+
+// An unbounded region can be split without end, so each way examines at most `max_regions`.
 pub fn find(width: Size, conditions: [Linear], max_regions: Int, edit budget: Budget) -> Outcome {
+  outcome = search(Region(width, conditions), :variable, max_regions, edit budget)
+  if outcome is not :gave_up { return outcome }
+  search(Region(width, conditions), :face, max_regions, edit budget)
+}
+
+// Whether the conditions are seen to be impossible without any splitting.
+pub fn is_plainly_impossible(width: Size, conditions: [Linear], edit budget: Budget) -> Bool {
+  search(Region(width, conditions), :variable, 1, edit budget) is :impossible
+}
+
+fn Region.new(width: Size, conditions: [Linear]) -> Region {
+  Region { conditions, variables: linear.identity(width) }
+}
+
+fn search(take start: Region, split: Split, max_regions: Int, edit budget: Budget) -> Outcome {
+  width = start.variables.size
   var waiting = Deque<Region>()
-  waiting.push_back(Region { conditions: copy conditions, variables: linear.identity(width) })
+  waiting.push_back(start)
   for _ in 0..max_regions {
     var region = waiting.pop_front() else break
     if budget.is_spent() { return :gave_up }
@@ -24,18 +44,43 @@ pub fn find(width: Size, conditions: [Linear], max_regions: Int, edit budget: Bu
     point = smallest_fractions(width, region.conditions) else continue
 
     whole_parts = point.numerators.map(number => floor_div(number, point.denominator))
-    split = List
+    fraction = List
         .filled_by(width, at => at)
         .first_where(at => whole_parts[at].mul(point.denominator) != point.numerators[at])
       else return :found(region.variables.map(variable => variable.evaluate(whole_parts)))
 
-    above = linear.variable(split).minus(linear.constant(whole_parts[split]))
-    for side in [above.times(whole(-1)), above.minus(linear.constant(whole(1)))] {
-      waiting.push_back(Region { ..region, conditions: region.conditions + [side] })
+    match split {
+      :variable => {
+        excess = linear.variable(fraction).minus(linear.constant(whole_parts[fraction]))
+        (below, above) = region.split_at(excess)
+        waiting.push_back(below)
+        waiting.push_back(above)
+      }
+      :face => {
+        (face, inside) = region.split_at(region.condition_through(point))
+        waiting.push_front(face)  // It has one parameter fewer, so it's soon settled.
+        waiting.push_back(inside)
+      }
     }
   }
 
   if waiting.is_empty() { :impossible } else { :gave_up }
+}
+
+// The part where the expression is at most 0, and the part where it's at least 1.
+fn Region.split_at(self, expression: Linear) -> (Region, Region) {
+  (
+    Region { ..self, conditions: @conditions + [expression.times(whole(-1))] },
+    Region { ..self, conditions: @conditions + [expression.minus(linear.constant(whole(1)))] },
+  )
+}
+
+// A condition that's exactly 0 at the region's smallest fractions.
+fn Region.condition_through(self, point: simplex.Solution) -> Linear {
+  @conditions.first_where(condition => {
+    scaled = Linear { ..condition, constant: condition.constant.mul(point.denominator) }
+    scaled.evaluate(point.numerators).is_zero()
+  }) else panic("only a condition keeps the smallest fractions from 0")
 }
 
 // Unlike the simplex's own, these fractions may be negative.

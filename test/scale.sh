@@ -18,5 +18,20 @@ trades() {
   echo "when x > 0 and y > 0: y' = y - 1"
 }
 
-seq 2000 | trades | expect_stops 'rising trades'
-grep -qxF 'score1 = 2001*x + y' certificate
+# The same trades, but no one score will do. They only stand in the way of the first branch's.
+obstacles() {
+  echo 'variables x, y, z'
+  echo "when x > 0 and y > 0: y' = y - 1, z' = 2*z"
+  sed "s/.*/when z > 0: x' = x - 1, y' = y + &, z' = z - 1/"
+}
+
+rising() { seq 2000; }
+falling() { seq 2000 -1 1; }
+peaked() { seq 1 2 2000; seq 2000 -2 1; }
+scattered() { seq 2000 | awk '{ print $1 * 761 % 2000 + 1 }'; }
+
+for order in falling scattered rising peaked; do
+  $order | obstacles | expect_stops "$order obstacles"
+  $order | trades | expect_stops "$order trades"
+  grep -qxF 'score1 = 2001*x + y' certificate
+done

@@ -1,5 +1,6 @@
 // Searches for an ordered list of scores that shows that a loop stops. Each score settles the
 // branches that lower it, and the next is sought for the rest. What's found is only a proposal.
+import random
 import ./certificates { Argument, BranchProof, Descent, Equation, Lemma, Ranking }
 import ./division
 import ./farkas { show_at_least }
@@ -90,7 +91,11 @@ fn lifted(score: Linear, branches: [Branch]) -> Linear {
 // A linear program for all the branches at once is large, and a few of them usually decide it. So
 // both searches solve for a few, and add another only when the answer fails on it.
 fn next_score(width: Size, branches: [Branch]) -> Linear? {
-  score_for_all(width, branches) else score_for_one(width, branches)
+  // In the loop's own order, each branch may ask just a little more than the last, and they'd all
+  // be added. The seed is fixed, so that a loop always gets the same certificate.
+  var rng = random.new(0)
+  shuffled = rng.sample(branches, branches.size)
+  score_for_all(width, shuffled) else score_for_one(width, branches, shuffled)
 }
 
 fn score_for_all(width: Size, branches: [Branch]) -> Linear? {
@@ -103,13 +108,13 @@ fn score_for_all(width: Size, branches: [Branch]) -> Linear? {
   score
 }
 
-fn score_for_one(width: Size, branches: [Branch]) -> Linear? {
+fn score_for_one(width: Size, branches: [Branch], shuffled: [Branch]) -> Linear? {
   // What stood in one branch's way is likely to stand in the next's.
   var obstacles = List<Branch>()
   for at in 0..branches.size {
     while farkas.find_score(width, branches[at..at + 1], obstacles) is some(score) {
       raising =
-        branches.first_where(branch => show_drop(branch, score, 0) is none) else return score
+        shuffled.first_where(branch => show_drop(branch, score, 0) is none) else return score
       obstacles.push(raising)
     }
   }

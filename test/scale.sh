@@ -35,3 +35,9 @@ for order in falling scattered rising peaked; do
   $order | trades | expect_stops "$order trades"
   grep -qxF 'score1 = 2001*x + y' certificate
 done
+
+# Prints 2,000 conditions, each with its own number in place of the &s.
+conditions() { seq 2000 | sed "s/.*/and $1/"; }
+
+echo "variables x, y when x > 0 $(conditions 'x + &*y > -&*&'): x' = x - 1" \
+  | expect_stops 'a long guard'

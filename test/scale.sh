@@ -36,8 +36,11 @@ for order in falling scattered rising peaked; do
   grep -qxF 'score1 = 2001*x + y' certificate
 done
 
-# Prints 2,000 conditions, each with its own number in place of the &s.
-conditions() { seq 2000 | sed "s/.*/and $1/"; }
-
-echo "variables x, y when x > 0 $(conditions 'x + &*y > -&*&'): x' = x - 1" \
-  | expect_stops 'a long guard'
+# Guards of 2,000 conditions, which rounding leaves alone, tightens, or shows to be impossible.
+for condition in 'x + &*y > -&*&' 'x > -&' '2*x + 2*&*y > -2*&*&' '2*y = 2*& + 1'; do
+  {
+    echo 'variables x, y when x > 0'
+    seq 2000 | sed "s/.*/and $condition/"
+    echo ": x' = x - 1"
+  } | expect_stops "a long guard of $condition"
+done

@@ -38,15 +38,20 @@ fn weighted_sum(unknowns: [Linear], expressions: [Linear], width: Size) -> Templ
 // Adds an unknown multiple of each condition, and equations that give their sum the same
 // coefficients as the quantity. Returns the constant that's left over, which bounds the quantity.
 fn Program.bound_below(edit self, conditions: [Linear], quantity: Template) -> Linear {
-  var multiples = List<Linear>()
-  for _ in conditions { multiples.push(@new_unknown(0)) }
-  sum = weighted_sum(multiples, conditions, quantity.coefficients.size)
+  first = @costs.size
+  @costs.grow_by(conditions.size, 0)
   for at, coefficient in quantity.coefficients {
-    difference = coefficient.minus(sum.coefficients[at])
+    difference = coefficient.minus(sum_from(first, conditions.map(each => each.coefficient(at))))
     @conditions.extend([difference, difference.times(whole(-1))])
   }
 
-  quantity.constant.minus(sum.constant)
+  quantity.constant.minus(sum_from(first, conditions.map(each => each.constant)))
+}
+
+// The sum of the unknowns from position `first` on, each times its own factor.
+fn sum_from(first: Size, factors: [Integer]) -> Linear {
+  last = factors.find_last_where(factor => not factor.is_zero()) else return linear.zero()
+  Linear { coefficients: List.filled(first, whole(0)) + factors[..last + 1], constant: whole(0) }
 }
 
 // Returns an equation that bounds the quantity by `least`, or else as near to that as any can.

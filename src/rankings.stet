@@ -31,23 +31,28 @@ pub fn search(subject: Loop) -> Outcome {
 }
 
 fn Case.new(branch: Branch) -> Case {
-  var guard = branch.guard, lemmas = List<Lemma>()
-  for original in branch.guard {
-    // Farkas' lemma allows fractions, so it's given what rounding adds to each condition.
-    condition = division.rounded(original)
-    equation = show_at_least(guard, condition, 0) else panic("rounding loses no whole numbers")
-    if equation.sum.constant.negative {  // Otherwise it holds of fractions too, and adds nothing.
-      lemmas.push(Lemma { condition, equation })
-      guard.push(condition)
-    }
+  var lemmas = List<Lemma>()
+  for at, condition in branch.guard {
+    if rounding_lemma(at, condition) is some(lemma) { lemmas.push(lemma) }
   }
 
+  guard = branch.guard + lemmas.map(lemma => lemma.condition)
   contradiction = show_at_least(guard, linear.zero(), 1)
   Case {
     branch: Branch { ..branch, guard },
     lemmas,
     argument: contradiction.map(equation => Argument.never_runs(equation)),
   }
+}
+
+// Farkas' lemma allows fractions, so it's given what rounding adds to each condition, if anything.
+fn rounding_lemma(position: Size, original: Linear) -> Lemma? {
+  scale = division.common_divisor(whole(0), original.coefficients)
+  condition = division.rounded(original)
+  remainder = original.constant.sub(scale.mul(condition.constant))
+  if scale.is_zero() or remainder.is_zero() { return none }
+  sum = linear.variable(position).minus(linear.constant(remainder))
+  Lemma { condition, equation: Equation { scale, sum } }
 }
 
 fn Case.add_score(edit self, score: Linear) {

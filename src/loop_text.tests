@@ -78,3 +78,12 @@ test "a character that isn't in the format is refused wherever it stands" {
   stray = each("!\"$%&./;?@[\\]^`\{|}~\u{0}\u{1a}\u{a0}\u{200b}\u{feff}−≤≥≠×’²٣х".char_list())
   for at in 0..=source.size { expect parse("{source[..at]}{stray}{source[at..]}") fails _ }
 }
+
+fn coefficient_count(subject: Loop) -> Int {
+  subject.branches.sum(branch => (branch.guard + branch.update).sum(each => each.coefficients.size))
+}
+
+test "a branch doesn't hold a matrix for the variables that it leaves alone" {
+  names = List.filled_by(200, at => "x{at}").join(", ")
+  expect coefficient_count(parse("variables {names} when x0 > 0: x0' = x0 - 1")) == 2
+}

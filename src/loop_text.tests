@@ -87,3 +87,12 @@ test "a branch doesn't hold a matrix for the variables that it leaves alone" {
   names = List.filled_by(200, at => "x{at}").join(", ")
   expect coefficient_count(parse("variables {names} when x0 > 0: x0' = x0 - 1")) == 2
 }
+
+test "variables that a loop never mentions add no coefficients to it" (seed: u64) {
+  var draw = Sampler(seed)
+  (width, rule_count) = (draw.between(1, 6), draw.between(1, 5))
+  var model = draw.model(width, rule_count)
+  before = coefficient_count(parse(model.source()))
+  model.names.append(List.filled_by(draw.between(1, 50), at => "unused{at}"))
+  expect coefficient_count(parse(model.source())) == before
+}

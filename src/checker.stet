@@ -126,15 +126,15 @@ fn check_branch(branch: Branch, scores: [Linear], branch_proof: BranchProof) {
     :never_runs(equation) => check_at_least(conditions, linear.zero(), 1, equation) catch flaw {
       fail BranchFlaw.bad_equation(:zero, flaw)
     }
-    :lowers(descent) => check_descent(conditions, branch.update, scores, descent)
+    :lowers(descent) => check_descent(conditions, branch.changes, scores, descent)
   }
 }
 
-fn check_descent(conditions: [Linear], update: [Linear], scores: [Linear], descent: Descent) {
+fn check_descent(conditions: [Linear], changes: [Linear], scores: [Linear], descent: Descent) {
   claim if succeeds {
     every state: State {
       if all_hold(conditions, state) {
-        descends(scores, descent.drops.size - 1, state, linear.values_of(update, state))
+        descends(scores, descent.drops.size - 1, state, linear.moved(changes, state))
       }
     }
   }
@@ -145,13 +145,13 @@ fn check_descent(conditions: [Linear], update: [Linear], scores: [Linear], desce
     invariant every state: State {
       if all_hold(conditions, state) {
         every done in 0..at {
-          scores[done].value(state) - scores[done].value(linear.values_of(update, state))
+          scores[done].value(state) - scores[done].value(linear.moved(changes, state))
             >= if done == level { 1 } else { 0 }
         }
       }
     }
 
-    drop = scores[at].minus(scores[at].substitute(update))
+    drop = scores[at].drop_under(changes)
     check_at_least(conditions, drop, if at == level { 1 } else { 0 }, equation) catch flaw {
       fail BranchFlaw.bad_equation(:drop(at), flaw)
     }

@@ -64,11 +64,12 @@ fn Path.followed_by(self, subject: Loop, position: Int) -> Path? {
   }
 
   branch = subject.branches[position]
+  changes = branch.changes.map(change => change.substitute(@values))
   Path {
     branches: @branches + [position],
     period,
     conditions: @conditions + branch.guard.map(condition => condition.substitute(@values)),
-    values: branch.update.map(expression => expression.substitute(@values)),
+    values: List.filled_by(@values.size, at => @values[at].plus(changes[at])),
   }
 }
 

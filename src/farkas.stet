@@ -108,7 +108,7 @@ pub fn find_score(width: Size, lowering: [Branch], others: [Branch]) -> Linear? 
 
 fn Program.require_drop(edit self, score: Template, branch: Branch, least: u8) {
   width = score.coefficients.size
-  changes = List.filled_by(width, at => linear.variable(at).minus(branch.update[at]))
-  bound = @bound_below(branch.guard, weighted_sum(score.coefficients, changes, width))
+  falls = branch.changes.map(change => change.times(whole(-1)))
+  bound = @bound_below(branch.guard, weighted_sum(score.coefficients, falls, width))
   @conditions.push(bound.minus(linear.constant(whole(least))))
 }

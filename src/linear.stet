@@ -38,6 +38,11 @@ pub spec fn values_of(expressions: [Linear], state: State) -> State {
   State { values: expressions.map(expression => expression.value(state)) }
 }
 
+// The state in which each variable has had the value of its own change added to it.
+pub spec fn moved(changes: [Linear], state: State) -> State {
+  State { values: range_list(0, changes.size).map(at => state.at(at) + changes[at].value(state)) }
+}
+
 pub fn whole(number: Int) -> Integer {
   claim result.value() == number
 
@@ -63,14 +68,7 @@ pub fn variable(position: Size) -> Linear {
 }
 
 // The expressions that leave each of `count` variables as it is.
-pub fn identity(count: Size) -> List<Linear> {
-  claim result.size == count
-  claim every state: State {
-    every at, expression in result { expression.value(state) == state.at(at) }
-  }
-
-  List.filled_by(count, at => variable(at))
-}
+pub fn identity(count: Size) -> List<Linear> { List.filled_by(count, at => variable(at)) }
 
 pub fn Linear.coefficient(self, position: Size) -> Integer {
   claim result.value() == item_value(@coefficients, position)
@@ -147,6 +145,18 @@ pub fn Linear.substitute(self, expressions: [Linear]) -> Linear {
   total
 }
 
+// How much the expression falls when each variable has its own change added to it.
+pub fn Linear.drop_under(self, changes: [Linear]) -> Linear {
+  require @coefficients.size <= changes.size
+  claim every state: State {
+    result.value(state) == @value(state) - @value(moved(changes, state))
+  } by {
+    terms_move(@coefficients, changes, state, @coefficients.size)
+  }
+
+  constant(@constant).minus(@substitute(changes))
+}
+
 pub fn Linear.evaluate(self, values: [Integer]) -> Integer {
   require @coefficients.size <= values.size
   claim result.value() == @value(state_of(values))
@@ -190,4 +200,14 @@ proof fn terms_add_up(
     == terms_value(first, state, count) + factor * terms_value(second, state, count)
 
   if count > 0 { terms_add_up(total, first, factor, second, state, count - 1) }
+}
+
+proof fn terms_move(coefficients: [Integer], changes: [Linear], state: State, count: Int) {
+  require count <= changes.size
+  decreases count
+  claim terms_value(coefficients, moved(changes, state), count)
+    == terms_value(coefficients, state, count)
+      + terms_value(coefficients, values_of(changes, state), count)
+
+  if count > 0 { terms_move(coefficients, changes, state, count - 1) }
 }

@@ -88,7 +88,7 @@ fn read_branch(edit input: Scanner, variables: [Text], shared_guard: [Linear]) -
   expect_keyword(edit input, "when")
   guard = shared_guard + read_guard(edit input, variables)
   expect_token(edit input, ":")
-  Branch { guard, update: read_update(edit input, variables) }
+  Branch { guard, changes: read_update(edit input, variables) }
 }
 
 // Conditions that have just been read, in the grammar's terms.
@@ -202,22 +202,22 @@ fn conditions_for(left: Linear, comparison: Comparison, right: Linear) -> List<L
   }
 }
 
-// A variable that isn't mentioned keeps its value.
+// Returns what's added to each variable, which is 0 for one that isn't mentioned.
 fn read_update(edit input: Scanner, variables: [Text]) -> List<Linear> {
   claim if succeeds {
     every state: State {
       grammar.update(unread(old input), variables, state)
-        == Change { values: linear.values_of(result, state).values, rest: unread(input) }
+        == Change { values: linear.moved(result, state).values, rest: unread(input) }
     }
   }
 
-  var update = linear.identity(variables.size), updated = Set<Int>()
-  if eat_keyword(edit input, "skip") { return update }
+  var changes = List.filled(variables.size, linear.zero()), updated = Set<Int>()
+  if eat_keyword(edit input, "skip") { return changes }
   loop {
-    invariant update.size == variables.size
+    invariant changes.size == variables.size
     invariant every state: State {
       grammar.update(unread(old input), variables, state) == grammar.assignments(
-        linear.values_of(update, state).values,
+        linear.moved(changes, state).values,
         updated.keys(),
         unread(input),
         variables,
@@ -237,13 +237,14 @@ fn read_update(edit input: Scanner, variables: [Text]) -> List<Linear> {
       fail input.error_at(start, "expected an update, as in {name}' = {name} + 1")
     }
 
-    spec earlier = update
-    update[target] = read_expression(edit input, variables)
+    spec earlier = changes
+    expression = read_expression(edit input, variables)
+    changes[target] = expression.minus(linear.variable(target))
     prove every state: State {
-      linear.values_of(update, state).values
-        == linear.values_of(earlier, state).values.with_item_at(target, update[target].value(state))
+      linear.moved(changes, state).values
+        == linear.moved(earlier, state).values.with_item_at(target, expression.value(state))
     }
 
-    if not eat_token(edit input, ",") { return update }
+    if not eat_token(edit input, ",") { return changes }
   }
 }

@@ -7,7 +7,10 @@ fn described(text: Str) -> Text {
   parsed.branches
     .map(branch => {
       guard = branch.guard.map(each => syntax.expression_text(each, parsed.variables))
-      update = branch.update.map(each => syntax.expression_text(each, parsed.variables))
+      update = List.filled_by(branch.changes.size, at => {
+        syntax.expression_text(linear.variable(at).plus(branch.changes[at]), parsed.variables)
+      })
+
       "{guard.join(", ")} -> {update.join(", ")}"
     })
     .join("; ")
@@ -80,7 +83,9 @@ test "a character that isn't in the format is refused wherever it stands" {
 }
 
 fn coefficient_count(subject: Loop) -> Int {
-  subject.branches.sum(branch => (branch.guard + branch.update).sum(each => each.coefficients.size))
+  subject.branches.sum(
+    branch => (branch.guard + branch.changes).sum(each => each.coefficients.size)
+  )
 }
 
 test "a branch doesn't hold a matrix for the variables that it leaves alone" {

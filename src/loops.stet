@@ -3,8 +3,9 @@ import big { Integer }
 import ./linear { Linear, State, state_of }
 
 // A guarded update. It can run when every expression of its guard is at least 0, and then each
-// variable takes the value of its own expression in the update, all at once.
-pub data Branch { guard: List<Linear>, update: List<Linear> }
+// variable has its own change added to it, all at once. A change of 0 has no coefficients, so the
+// variables that a branch leaves alone cost little.
+pub data Branch { guard: List<Linear>, changes: List<Linear> }
 
 // Each pass takes any one branch that can run. The loop stops when none can.
 pub data Loop { variables: List<Text>, branches: List<Branch> }
@@ -15,7 +16,7 @@ pub spec fn all_hold(conditions: [Linear], state: State) -> Bool {
 
 pub spec fn Branch.can_run(self, state: State) -> Bool { all_hold(@guard, state) }
 
-pub spec fn Branch.after(self, state: State) -> State { linear.values_of(@update, state) }
+pub spec fn Branch.after(self, state: State) -> State { linear.moved(@changes, state) }
 
 // One pass of the loop can lead from the first state to the second.
 pub spec fn Loop.can_pass(self, before: State, after: State) -> Bool {
@@ -36,7 +37,8 @@ pub fn Branch.allows(self, values: [Integer]) -> Bool {
 }
 
 pub fn Branch.apply(self, values: [Integer]) -> List<Integer> {
+  require values.size == @changes.size
   claim state_of(result) == @after(state_of(values))
 
-  @update.map(expression => expression.evaluate(values))
+  List.filled_by(values.size, at => values[at].add(@changes[at].evaluate(values)))
 }

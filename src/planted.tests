@@ -2,9 +2,11 @@
 // written in variables that mix those together, so that the solver has to find them again.
 import big { Integer }
 import ./linear { Linear, whole }
-import ./loops { Branch }
 import ./models { Clause, Formula, Model, Point, Rule }
 import ./samples { Sampler }
+
+// `update` has each counter's new value.
+type Branch { guard: List<Linear>, update: List<Linear> }
 
 // The first `score_count` counters are a list of scores, and the rest may do anything.
 pub fn ranked(edit draw: Sampler, width: Size, score_count: Size) -> Model {

@@ -69,7 +69,7 @@ fn Case.finished_proof(self) -> BranchProof {
 }
 
 fn show_drop(branch: Branch, score: Linear, least: u8) -> Equation? {
-  show_at_least(branch.guard, score.minus(score.substitute(branch.update)), least)
+  show_at_least(branch.guard, score.drop_under(branch.changes), least)
 }
 
 // If the score falls in this branch and is bounded there, returns the equation for that bound.

@@ -109,6 +109,8 @@ do 100 dense branches in 10 variables, while 50 in 20 variables took 13 seconds.
   and end where they began, so the loop can go on forever.
 - Neither command gives `stops` or `endless` without such a certificate for the loop that it read.
   Standard output is just the report, and the exit code is that verdict's (src/main.stet).
+- The loop comes from all the bytes that were read from the file named for it, but for a byte-order
+  mark. So does the certificate that `check` judges, and its report begins with its verdict.
 
 **Checked on every run:** `prove` writes its certificate, reads that text back, and has the checker
 judge it. It's proved that the solver gives no verdict but `unknown` without that. The searches
@@ -127,4 +129,4 @@ aren't trusted, and if one proposed a wrong certificate, the program would panic
   missed only in a thin triangle. They also compare with brute force: every small score, every
   cycle in a box, and the simplex's and the whole-number solver's answers.
 - That `unknown` doesn't count a length of cycle that the search gave up on.
-- Reading the command line and the files, and the wording of messages.
+- Reading the command line, refusing only files that can't be read, and the wording of messages.

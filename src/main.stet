@@ -26,6 +26,15 @@ Search is cli.Cli { effort as "--effort N" }
 type BadInput { message: Text }
 
 fn read_text(file: cli.FileOrDash) -> Text {
+  // The text is all that was read, but for a byte-order mark.
+  claim before io.reader_or_stdin(path) { identical(path, file.path()) }
+  claim if succeeds {
+    any io.Reader.read_all(input, _) returned all_bytes {
+      (any io.reader_or_stdin returned opened { identical(opened, input) })
+        and (all_bytes == result.bytes or all_bytes == "\u{feff}".bytes + result.bytes)
+    }
+  }
+
   contents = io.reader_or_stdin(file.path()).read_all() catch e { fail BadInput { message: "{e}" } }
   text = contents.into_text() else fail BadInput { message: "{file.text()}: the text isn't UTF-8" }
   text.trim_prefix("\u{feff}")
@@ -33,7 +42,9 @@ fn read_text(file: cli.FileOrDash) -> Text {
 
 fn read_loop(file: cli.FileOrDash) -> Loop {
   claim if succeeds {
-    any read_text returned source { grammar.describes(source, result) }
+    any read_text(from) returned source {
+      identical(from, file) and grammar.describes(source, result)
+    }
   }
 
   text = read_text(file)
@@ -45,6 +56,12 @@ fn read_loop(file: cli.FileOrDash) -> Loop {
 fn run(command: Command) -> Report {
   // Whatever the command, a verdict of `stops` or `endless` is true of the one loop that was read.
   claim read_loop.calls.size <= 1
+  claim before read_loop(from) {
+    match command {
+      :prove(named, _) | :check(named, _) => identical(from, named)
+    }
+  }
+
   claim if succeeds and result.verdict is :stops | :endless {
     any read_loop returned subject {
       any certificate: Certificate { verdicts.supports(certificate, result.verdict, subject) }
@@ -55,6 +72,15 @@ fn run(command: Command) -> Report {
   claim if succeeds and command is :prove(_, _) and result.verdict != :unknown {
     result.verdict != :rejected and any read_loop returned subject {
       verdicts.judge(subject, result.text).verdict == result.verdict
+    }
+  }
+
+  // `check` reports on the certificate that it was given, and on no other.
+  claim if succeeds and command is :check(_, named) {
+    any read_loop returned subject {
+      any read_text(from) returned text {
+        identical(from, named) and result == verdicts.judge(subject, text)
+      }
     }
   }
 
@@ -83,6 +109,7 @@ spec fn promised_code(verdict: verdicts.Verdict) -> Int {
 fn main() -> u8 {
   // Unless it answers with help or a usage error, it runs one command, and prints just its report.
   claim run.calls.size + cli.report.calls.size == 1
+  claim every cli.report returned code { result == code }
   claim if run failed _ { result == 2 and io.printed() == "" }
   claim every run returned outcome {
     result == promised_code(outcome.verdict) and io.printed() == "{outcome.text}\n"

@@ -39,7 +39,7 @@ fn certified(subject: Loop, certificate: Certificate) -> Report {
 }
 
 fn unknown(open: [Int], longest_cycle: Int) -> Report {
-  claim result.verdict == :unknown
+  claim result.verdict == :unknown and result.text.starts_with("unknown")
 
   branches = if open.size == 1 { "branch" } else { "branches" }
   extent = if longest_cycle == 0 {

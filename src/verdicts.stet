@@ -27,6 +27,8 @@ pub fn judge(subject: Loop, text: Str) -> Report {
   claim result.verdict == :rejected
     or supports(certificate_text.parse(subject, text), result.verdict, subject)
 
+  claim result.text.starts_with(result.verdict.name)
+
   certificate = certificate_text.parse(subject, text) catch e {
     return rejection("line {e.line}, column {e.column}: {e.message}")
   }

@@ -9,6 +9,12 @@ SPEC.md leaves these open. Each says what the program does today.
   repeating state may be one that the surrounding program never reaches.
 - **Is a loop that runs forever without repeating endless?** No. SPEC.md allows that verdict only
   for values that return to themselves, so counting up forever is "unknown".
+- **Must every short cycle be found?** No. One whose guards leave only a sliver may be "unknown", as
+  in `when 940*x + 1101*y >= 6 and 804*x + 943*y <= 8 and x + y <= 6: skip`, where `--effort 10`
+  finds it. Always finding them would take a complete integer solver, with no budget.
+- **May a comment hold control characters?** Yes, but for the line breaks listed below. So a
+  backspace, a terminal escape or a right-to-left mark can make a comment look like a branch on some
+  screens. Refusing those would suit loops from untrusted authors, and refuse some honest comments.
 
 ## Rules that must always hold
 1. If I'm told that my loop stops, it does: from any whole numbers, whichever branches it takes.
@@ -28,6 +34,8 @@ SPEC.md leaves these open. Each says what the program does today.
 - A loop needs at least one variable and one branch.
 - A `stops` certificate lists every branch once, in the loop's order. A cycle lists every variable
   in the order declared.
+- A branch's equations come in the order that `prove` prints: each `let`, each drop from `drop1` on,
+  and then the score.
 - A certificate whose text doesn't follow the format is `rejected`, with code 4. Code 2 is for a
   file that can't be read, or isn't UTF-8.
 - One score is preferred to a list, but a list isn't always the shortest possible.

@@ -18,6 +18,9 @@ A file named `-` is standard input. Both commands exit with the same codes:
 | 3 | `unknown` | `prove` found neither. That shows nothing about the loop. |
 | 4 | `rejected` | `check` found the certificate wrong. That shows nothing about the loop. |
 
+`--help` also exits with 0. Any other code gives no verdict: 101 is a panic or lost output, 102 is
+running out of memory, and 141 is a closed pipe.
+
 ## Writing a loop
 
     # Two nested loops, as one.
@@ -94,7 +97,9 @@ guards leave only a sliver, such as a long, thin triangle. "Cycles of up to 9 pa
 means that the search ruled out all of those, and gave up on none. That has no certificate.
 
 Loops like the examples take well under a second, and 5,000 simple branches take a few seconds. So
-do 100 dense branches in 10 variables, while 50 in 20 variables took 13 seconds.
+can 50 dense branches in 20 variables. Memory grows with the square of the number of variables, to
+about 400 MB for 1,000. If every branch gets its own score, the time and the certificate grow with
+the square of their number, to about 18 seconds and 18 MB for 1,600.
 
 ## What's proved, and what's tested
 
@@ -119,7 +124,7 @@ aren't trusted, and if one proposed a wrong certificate, the program would panic
 **Only tested:**
 - That a valid loop isn't refused. The tests write generated loops in every form and layout that
   the format has, and compare what's read with a plain model (src/models.tests).
-- That a comment can't hide a branch behind a lone CR or another unusual line break.
+- That a comment can't hide a branch behind a lone CR, or another line break that NOTES.md lists.
 - That a printed certificate means what this page says. The tests check each one as a person would,
   without the program's reader or checker (src/audits.tests), for generated loops in up to five
   variables, with numbers far beyond 64 bits. test/run.sh tries numbers of 10,000 digits.
@@ -128,5 +133,7 @@ aren't trusted, and if one proposed a wrong certificate, the program would panic
   scores, lists and short cycles in generated loops (src/planted.tests), and allow a cycle to be
   missed only in a thin triangle. They also compare with brute force: every small score, every
   cycle in a box, and the simplex's and the whole-number solver's answers.
+- That 2,000 simple branches in various orders, or a guard of 2,000 conditions, get a verdict in
+  good time (test/scale.sh).
 - That `unknown` doesn't count a length of cycle that the search gave up on.
 - Reading the command line, refusing only files that can't be read, and the wording of messages.

@@ -96,10 +96,11 @@ and not time, so the verdict is the same on every machine. Even a short cycle ca
 guards leave only a sliver, such as a long, thin triangle. "Cycles of up to 9 passes" in the report
 means that the search ruled out all of those, and gave up on none. That has no certificate.
 
-Loops like the examples take well under a second, and 5,000 simple branches take a few seconds. So
-can 50 dense branches in 20 variables. Memory grows with the square of the number of variables, to
-about 400 MB for 1,000. If every branch gets its own score, the time and the certificate grow with
-the square of their number, to about 18 seconds and 18 MB for 1,600.
+Loops like the examples take well under a second, and 5,000 simple branches take a few seconds.
+Loops of 50 dense branches in 20 variables have taken from under 1 second to 13. Memory grows with
+the square of the number of variables, to about 400 MB for 1,000. If every branch gets its own
+score, the time and the certificate grow with the square of their number, to about 18 seconds and
+18 MB for 1,600.
 
 ## What's proved, and what's tested
 

@@ -2,7 +2,9 @@
 // and scores are numbered from 1 here, and from 0 everywhere else.
 import big { Integer }
 import scan { Scanner }
-import ./certificates { BranchProof, Certificate, Cycle, Descent, Equation, Lemma, Pass, Ranking }
+import ./certificates {
+  BranchProof, Certificate, Cycle, Descent, Equation, Lemma, PairProof, PairRanking, Pass, Ranking,
+}
 import ./linear { Linear, whole }
 import ./loops { Branch, Loop }
 import ./syntax { expression_text, read_expression }
@@ -11,11 +13,13 @@ import ./tokens { eat_keyword, eat_token, expect_keyword, expect_token, next_byt
 pub fn condition_name(position: Int) -> Text { "c{position + 1}" }
 pub fn score_name(position: Int) -> Text { "score{position + 1}" }
 pub fn drop_name(position: Int) -> Text { "drop{position + 1}" }
+pub fn pair_name(first: Int, second: Int) -> Text { "branch {first + 1} then {second + 1}" }
 
 // The text has no final newline.
 pub fn write(subject: Loop, certificate: Certificate) -> Text {
   paragraphs = match certificate {
     :stops(ranking) => ranking_paragraphs(subject, ranking)
+    :stops_by_pairs(ranking) => pair_ranking_paragraphs(subject, ranking)
     :endless(cycle) => cycle_paragraphs(subject.variables, cycle)
   }
 
@@ -32,24 +36,40 @@ fn ranking_paragraphs(subject: Loop, ranking: Ranking) -> List<Paragraph> {
 
   var paragraphs: List<Paragraph> = [["stops"], scores]
   for at, branch in subject.branches {
-    paragraphs.push(proof_paragraph(at, branch, subject.variables, ranking.proofs[at]))
+    paragraphs.push(
+      proof_paragraph("branch {at + 1}", branch, subject.variables, ranking.proofs[at])
+    )
   }
 
   paragraphs
 }
 
-fn proof_paragraph(
-  position: Int,
-  branch: Branch,
-  variables: [Text],
-  shown: BranchProof,
-) -> Paragraph {
+fn pair_ranking_paragraphs(subject: Loop, ranking: PairRanking) -> List<Paragraph> {
+  Loop { variables, branches } = subject
+  var scores = Paragraph()
+  for branch, own in ranking.scores {
+    for at, score in own {
+      scores.push("branch {branch + 1} has {score_name(at)} = {expression_text(score, variables)}")
+    }
+  }
+
+  var paragraphs: List<Paragraph> = [["stops"], scores]
+  for listed in ranking.proofs {
+    PairProof { first, second, shown } = listed
+    pair = branches[first].leading_to(branches[second])
+    paragraphs.push(proof_paragraph(pair_name(first, second), pair, variables, shown))
+  }
+
+  paragraphs
+}
+
+fn proof_paragraph(title: Str, branch: Branch, variables: [Text], shown: BranchProof) -> Paragraph {
   outcome = match shown.argument {
     :never_runs(_) => "never runs"
     :lowers(descent) => "lowers {score_name(descent.drops.size - 1)}"
   }
 
-  var lines: Paragraph = ["branch {position + 1} {outcome}"]
+  var lines: Paragraph = ["{title} {outcome}"]
   names = List.filled_by(branch.guard.size + shown.lemmas.size, at => condition_name(at))
   for at, condition in branch.guard {
     lines.push("  # {names[at]} = {expression_text(condition, variables)} >= 0")
@@ -91,7 +111,11 @@ fn values_text(variables: [Text], values: [Integer]) -> Text {
 pub fn parse(subject: Loop, text: Str) -> Certificate {
   var input = tokens.scanner(text)
   certificate: Certificate = if eat_keyword(edit input, "stops") {
-    :stops(read_ranking(edit input, subject))
+    if is_by_pairs(input) {
+      :stops_by_pairs(read_pair_ranking(edit input, subject))
+    } else {
+      :stops(read_ranking(edit input, subject))
+    }
   } else if eat_keyword(edit input, "endless") {
     :endless(read_cycle(edit input, subject))
   } else {
@@ -100,6 +124,13 @@ pub fn parse(subject: Loop, text: Str) -> Certificate {
 
   if next_byte(edit input) is not none { fail input.error("expected `branch`") }
   certificate
+}
+
+// The first line after `stops` decides the form, and the rest has to keep to it.
+fn is_by_pairs(take ahead: Scanner) -> Bool {
+  if not eat_keyword(edit ahead, "branch") { return false }
+  _ = tokens.read_number(edit ahead)
+  eat_keyword(edit ahead, "has") or eat_keyword(edit ahead, "then")
 }
 
 fn read_ranking(edit input: Scanner, subject: Loop) -> Ranking {
@@ -116,10 +147,44 @@ fn read_ranking(edit input: Scanner, subject: Loop) -> Ranking {
       fail input.error_at(start, "the branches must be listed in order, once each")
     }
 
-    proofs.push(read_proof(edit input, subject.branches[position], subject.variables, scores.size))
+    condition_count = subject.branches[position].guard.size
+    proofs.push(read_proof(edit input, condition_count, subject.variables, scores.size))
   }
 
   Ranking { scores, proofs }
+}
+
+// Pairs may be left out here, so that the checker can name the first that is.
+fn read_pair_ranking(edit input: Scanner, subject: Loop) -> PairRanking {
+  var scores = List.filled(subject.branches.size, List<Linear>()), proofs = List<PairProof>()
+  var last_scored = 0
+  while eat_keyword(edit input, "branch") {
+    start = next_offset(edit input)
+    first = read_branch_position(edit input, subject)
+    if eat_keyword(edit input, "has") {
+      if first < last_scored or not proofs.is_empty() {
+        fail input.error_at(start, "the scores must come first, in the order of their branches")
+      }
+
+      expect_keyword(edit input, score_name(scores[first].size))
+      expect_token(edit input, "=")
+      scores[first].push(read_expression(edit input, subject.variables))
+      last_scored = first
+      continue
+    }
+
+    expect_keyword(edit input, "then")
+    second = read_branch_position(edit input, subject)
+    if proofs.last() is some(previous) and (first, second) <= (previous.first, previous.second) {
+      fail input.error_at(start, "the pairs must be listed in order, once each")
+    }
+
+    condition_count = subject.branches[first].guard.size + subject.branches[second].guard.size
+    shown = read_proof(edit input, condition_count, subject.variables, scores[first].size)
+    proofs.push(PairProof { first, second, shown })
+  }
+
+  PairRanking { scores, proofs }
 }
 
 fn read_branch_position(edit input: Scanner, subject: Loop) -> Size {
@@ -131,12 +196,12 @@ fn read_branch_position(edit input: Scanner, subject: Loop) -> Size {
 
 fn read_proof(
   edit input: Scanner,
-  branch: Branch,
+  condition_count: Size,
   variables: [Text],
   score_count: Size,
 ) -> BranchProof {
   level = read_outcome(edit input, score_count)
-  var names = List.filled_by(branch.guard.size, at => condition_name(at)), lemmas = List<Lemma>()
+  var names = List.filled_by(condition_count, at => condition_name(at)), lemmas = List<Lemma>()
   while eat_keyword(edit input, "let") {
     name = condition_name(names.size)
     expect_keyword(edit input, name)

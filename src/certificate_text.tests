@@ -33,6 +33,42 @@ const sample_ranking = """
     0 = c1 + c2 + 2
   """
 
+const pair_loop = "variables x when x > 0: x' = -2*x when x < -2: x' = x + 1"
+
+const sample_pairs = """
+  stops
+
+  branch 1 has score1 = 1
+  branch 1 has score2 = 0
+  branch 2 has score1 = 0
+  branch 2 has score2 = -x
+
+  branch 1 then 1 never runs
+    # c1 = x - 1 >= 0
+    # c2 = -2*x - 1 >= 0
+    let c3 = -x - 1
+    2*c3 = c2 - 1
+    0 = c1 + c3 + 2
+
+  branch 1 then 2 lowers score1
+    # c1 = x - 1 >= 0
+    # c2 = 2*x - 3 >= 0
+    drop1 = 1
+    score1 = 1
+
+  branch 2 then 1 never runs
+    # c1 = -x - 3 >= 0
+    # c2 = x >= 0
+    0 = c1 + c2 + 3
+
+  branch 2 then 2 lowers score2
+    # c1 = -x - 3 >= 0
+    # c2 = -x - 4 >= 0
+    drop1 = 0
+    drop2 = 1
+    score2 = c1 + 3
+  """
+
 const swap_loop = "variables x, y when x + y < 0: x' = y, y' = x"
 
 const sample_cycle = """
@@ -44,7 +80,8 @@ const sample_cycle = """
   """
 
 test "a certificate is read, checked and written as it was" {
-  (source, text) = each((sample_loop, sample_ranking), (swap_loop, sample_cycle))
+  (source, text) =
+    each((sample_loop, sample_ranking), (pair_loop, sample_pairs), (swap_loop, sample_cycle))
   subject = loop_text.parse(source)
   certificate = parse(subject, text)
   checker.verify(subject, certificate)
@@ -70,3 +107,25 @@ expect complaint_after("never runs", "stops") == "expected `lowers` or `never ru
 expect complaint(swap_loop, "{sample_cycle} and more") == "expected `branch`"
 expect complaint(swap_loop, "endless start x = 0.5, y = 1") == "numbers must be whole"
 expect complaint(swap_loop, "endless start y = 0, x = 1") == "expected `x`"
+
+fn pair_complaint(was: Str, now: Str) -> Text {
+  complaint(pair_loop, sample_pairs.replace(was, now))
+}
+
+test "scores and pairs come in order, once each" {
+  misplaced = "the scores must come first, in the order of their branches"
+  expect pair_complaint("2 has score2", "1 has score3") == misplaced
+  expect complaint(pair_loop, "{sample_pairs} branch 2 has score3 = 0") == misplaced
+  expect pair_complaint("1 has score2", "1 has score1") == "expected `score2`"
+  expect pair_complaint("2 then 1", each("1 then 1", "1 then 2"))
+    == "the pairs must be listed in order, once each"
+  expect pair_complaint("2 then 2", "2 then 3") == "the loop has no branch 3"
+  expect pair_complaint("lowers score2", "lowers score3") == "`score3` isn't declared"
+}
+
+test "the two forms can't be mixed" {
+  expect pair_complaint("2 then 2", "2") == "expected `then`"
+  expect pair_complaint("stops", "stops score1 = x") == "expected `lowers` or `never runs`"
+  expect pair_complaint("branch 2 has score1", "score1") == "expected `branch`"
+  expect complaint_after("branch 3", "branch 3 then 1") == "expected `lowers` or `never runs`"
+}

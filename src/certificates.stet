@@ -23,10 +23,16 @@ pub data BranchProof { lemmas: List<Lemma>, argument: Argument }
 // An ordered list of scores, and a proof for each of the loop's branches, in their order.
 pub data Ranking { scores: List<Linear>, proofs: List<BranchProof> }
 
+// The positions of two branches, and a proof about a pass by the first that the second can follow.
+pub data PairProof { first: Size, second: Size, shown: BranchProof }
+
+// Each branch's own list of scores, and a proof for each ordered pair of branches, in their order.
+pub data PairRanking { scores: List<List<Linear>>, proofs: List<PairProof> }
+
 // The position of the branch that's taken, and the values that it leaves in the variables.
 pub data Pass { branch: Size, values: List<Integer> }
 
 // Passes that lead from some values back to the same ones.
 pub data Cycle { start: List<Integer>, passes: List<Pass> }
 
-pub type Certificate = stops(Ranking) | endless(Cycle)
+pub type Certificate = stops(Ranking) | stops_by_pairs(PairRanking) | endless(Cycle)

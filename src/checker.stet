@@ -1,7 +1,9 @@
 // Decides whether a certificate is right, by multiplying out its equations. It searches for
 // nothing, and imports none of the solver.
 import big { Integer }
-import ./certificates { BranchProof, Certificate, Cycle, Descent, Equation, Pass, Ranking }
+import ./certificates {
+  BranchProof, Certificate, Cycle, Descent, Equation, PairProof, PairRanking, Pass, Ranking,
+}
 import ./linear { Linear, State, state_of, whole }
 import ./loops { Branch, Loop, all_hold }
 
@@ -9,6 +11,9 @@ import ./loops { Branch, Loop, all_hold }
 pub type Flaw =
   | wrong_branch_count
   | in_branch(branch: Size, BranchFlaw)
+  | uneven_scores
+  | missing_pair(first: Size, second: Size)
+  | in_pair(first: Size, second: Size, BranchFlaw)
   | wrong_value_count
   | no_passes
   | in_pass(pass: Size, PassFlaw)
@@ -34,13 +39,21 @@ pub table PassFlaw | message: Str {
 }
 
 // In going from one state to the next, the score at `level` falls from at least 0, and no earlier
-// one rises. Later scores may do anything.
-pub spec fn descends(scores: [Linear], level: Int, before: State, after: State) -> Bool {
+// one rises. Later scores may do anything. The first state is measured by `scores`, and the second
+// by `next_scores`.
+pub spec fn descends(
+  scores: [Linear],
+  next_scores: [Linear],
+  level: Int,
+  before: State,
+  after: State,
+) -> Bool {
   0 <= level < scores.size
+    and next_scores.size == scores.size
     and scores[level].value(before) >= 0
-    and scores[level].value(after) < scores[level].value(before)
+    and next_scores[level].value(after) < scores[level].value(before)
     and every earlier in 0..level {
-      scores[earlier].value(after) <= scores[earlier].value(before)
+      next_scores[earlier].value(after) <= scores[earlier].value(before)
     }
 }
 
@@ -52,16 +65,48 @@ pub spec fn level_of(branch_proof: BranchProof) -> Int {
   }
 }
 
-pub spec fn always_descends(branch: Branch, scores: [Linear], level: Int) -> Bool {
+pub spec fn always_descends(
+  branch: Branch,
+  scores: [Linear],
+  next_scores: [Linear],
+  level: Int,
+) -> Bool {
   every state: State {
-    if branch.can_run(state) { descends(scores, level, state, branch.after(state)) }
+    if branch.can_run(state) {
+      descends(scores, next_scores, level, state, branch.after(state))
+    }
   }
 }
 
 pub spec fn ranks(ranking: Ranking, subject: Loop) -> Bool {
   ranking.proofs.size == subject.branches.size and every at, branch in subject.branches {
-    always_descends(branch, ranking.scores, level_of(ranking.proofs[at]))
+    always_descends(branch, ranking.scores, ranking.scores, level_of(ranking.proofs[at]))
   }
+}
+
+// Whenever the second branch can follow the first, the first's scores descend to the second's.
+pub spec fn pair_descends(subject: Loop, scores: [List<Linear>], first: Int, second: Int) -> Bool {
+  0 <= first < scores.size
+    and 0 <= second < scores.size
+    and scores.size == subject.branches.size
+    and every before: State {
+      after = subject.branches[first].after(before)
+      if subject.branches[first].can_run(before) and subject.branches[second].can_run(after) {
+        any level in 0..scores[first].size {
+          descends(scores[first], scores[second], level, before, after)
+        }
+      }
+    }
+}
+
+pub spec fn ranks_pairs(ranking: PairRanking, subject: Loop) -> Bool {
+  ranking.scores.size == subject.branches.size
+    and (every own in ranking.scores { own.size == ranking.scores[0].size })
+    and every first in 0..subject.branches.size {
+      every second in 0..subject.branches.size {
+        pair_descends(subject, ranking.scores, first, second)
+      }
+    }
 }
 
 // The cycle's state after some of its passes.
@@ -82,6 +127,7 @@ pub spec fn repeats(cycle: Cycle, subject: Loop) -> Bool {
 pub spec fn certifies(certificate: Certificate, subject: Loop) -> Bool {
   match certificate {
     :stops(ranking) => ranks(ranking, subject)
+    :stops_by_pairs(ranking) => ranks_pairs(ranking, subject)
     :endless(cycle) => repeats(cycle, subject)
   }
 }
@@ -91,6 +137,7 @@ pub fn verify(subject: Loop, certificate: Certificate) {
 
   match certificate {
     :stops(ranking) => check_ranking(subject, ranking)
+    :stops_by_pairs(ranking) => check_pair_ranking(subject, ranking)
     :endless(cycle) => check_cycle(subject, cycle)
   }
 }
@@ -100,14 +147,72 @@ fn check_ranking(subject: Loop, ranking: Ranking) {
 
   if ranking.proofs.size != subject.branches.size { fail Flaw.wrong_branch_count }
   for at, branch in subject.branches {
-    check_branch(branch, ranking.scores, ranking.proofs[at]) catch flaw {
+    check_branch(branch, ranking.scores, ranking.scores, ranking.proofs[at]) catch flaw {
       fail Flaw.in_branch(at, flaw)
     }
   }
 }
 
-fn check_branch(branch: Branch, scores: [Linear], branch_proof: BranchProof) {
-  claim if succeeds { always_descends(branch, scores, level_of(branch_proof)) }
+fn check_pair_ranking(subject: Loop, ranking: PairRanking) {
+  claim if succeeds { ranks_pairs(ranking, subject) }
+
+  count = subject.branches.size
+  PairRanking { scores, proofs } = ranking
+  if scores.size != count or scores.any(own => own.size != scores[0].size) {
+    fail Flaw.uneven_scores
+  }
+
+  check_coverage(count, proofs)
+  for first in 0..count {
+    invariant every done in 0..first {
+      every second in 0..count { pair_descends(subject, scores, done, second) }
+    }
+
+    for second in 0..count {
+      invariant every done in 0..second { pair_descends(subject, scores, first, done) }
+
+      check_pair(subject, scores, first, second, proofs[first * count + second].shown)
+    }
+  }
+}
+
+fn check_coverage(count: Size, proofs: [PairProof]) {
+  for at in 0..count * count {
+    (first, second) = (at / count, at % count)
+    if proofs.get(at) is some(listed) and listed.first == first and listed.second == second {
+      continue
+    }
+
+    fail Flaw.missing_pair(first, second)
+  }
+}
+
+fn check_pair(
+  subject: Loop,
+  scores: [List<Linear>],
+  first: Size,
+  second: Size,
+  shown: BranchProof,
+) {
+  require scores.size == subject.branches.size
+  claim if succeeds { pair_descends(subject, scores, first, second) }
+
+  pair = subject.branches[first].leading_to(subject.branches[second])
+  check_branch(pair, scores[first], scores[second], shown) catch flaw {
+    fail Flaw.in_pair(first, second, flaw)
+  }
+}
+
+fn check_branch(
+  branch: Branch,
+  scores: [Linear],
+  next_scores: [Linear],
+  branch_proof: BranchProof,
+) {
+  require next_scores.size == scores.size
+  claim if succeeds {
+    always_descends(branch, scores, next_scores, level_of(branch_proof))
+  }
 
   var conditions = branch.guard
   for lemma in branch_proof.lemmas {
@@ -126,15 +231,22 @@ fn check_branch(branch: Branch, scores: [Linear], branch_proof: BranchProof) {
     :never_runs(equation) => check_at_least(conditions, linear.zero(), 1, equation) catch flaw {
       fail BranchFlaw.bad_equation(:zero, flaw)
     }
-    :lowers(descent) => check_descent(conditions, branch.changes, scores, descent)
+    :lowers(descent) => check_descent(conditions, branch.changes, scores, next_scores, descent)
   }
 }
 
-fn check_descent(conditions: [Linear], changes: [Linear], scores: [Linear], descent: Descent) {
+fn check_descent(
+  conditions: [Linear],
+  changes: [Linear],
+  scores: [Linear],
+  next_scores: [Linear],
+  descent: Descent,
+) {
+  require next_scores.size == scores.size
   claim if succeeds {
     every state: State {
       if all_hold(conditions, state) {
-        descends(scores, descent.drops.size - 1, state, linear.moved(changes, state))
+        descends(scores, next_scores, descent.drops.size - 1, state, linear.moved(changes, state))
       }
     }
   }
@@ -145,13 +257,13 @@ fn check_descent(conditions: [Linear], changes: [Linear], scores: [Linear], desc
     invariant every state: State {
       if all_hold(conditions, state) {
         every done in 0..at {
-          scores[done].value(state) - scores[done].value(linear.moved(changes, state))
+          scores[done].value(state) - next_scores[done].value(linear.moved(changes, state))
             >= if done == level { 1 } else { 0 }
         }
       }
     }
 
-    drop = scores[at].drop_under(changes)
+    drop = scores[at].drop_to(next_scores[at], changes)
     check_at_least(conditions, drop, if at == level { 1 } else { 0 }, equation) catch flaw {
       fail BranchFlaw.bad_equation(:drop(at), flaw)
     }

@@ -157,6 +157,17 @@ pub fn Linear.drop_under(self, changes: [Linear]) -> Linear {
   constant(@constant).minus(@substitute(changes))
 }
 
+// The expression before the changes, minus `next` after them.
+pub fn Linear.drop_to(self, next: Linear, changes: [Linear]) -> Linear {
+  require next.coefficients.size <= changes.size
+  claim every state: State {
+    result.value(state) == @value(state) - next.value(moved(changes, state))
+  }
+
+  drop = next.drop_under(changes)
+  if self == next { drop } else { drop.plus(@minus(next)) }
+}
+
 pub fn Linear.evaluate(self, values: [Integer]) -> Integer {
   require @coefficients.size <= values.size
   claim result.value() == @value(state_of(values))

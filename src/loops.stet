@@ -42,3 +42,15 @@ pub fn Branch.apply(self, values: [Integer]) -> List<Integer> {
 
   List.filled_by(values.size, at => values[at].add(@changes[at].evaluate(values)))
 }
+
+// The passes by this branch after which `next` can run. Its guard is this one's conditions, and
+// then `next`'s with this one's updates put in.
+pub fn Branch.leading_to(self, next: Branch) -> Branch {
+  claim result.changes == @changes
+  claim every state: State {
+    result.can_run(state) == (@can_run(state) and next.can_run(@after(state)))
+  }
+
+  later = next.guard.map(condition => condition.minus(condition.drop_under(@changes)))
+  Branch { guard: @guard + later, changes: @changes }
+}

@@ -133,3 +133,192 @@ test "input that can't be read gives no verdict" with scenarios {
     expect run_command("").exit_code == 2
   })
 }
+
+const inward = "variables x\nwhen x > 0: x' = x - 1\nwhen x < 0: x' = x + 1\n"
+const overshoot = "variables x\nwhen x > 0: x' = x - 3\nwhen x < 0: x' = x + 3\n"
+
+const inward_certificate = """
+  stops
+
+  branch 1 has score1 = x
+  branch 2 has score1 = -x
+
+  branch 1 then 1 lowers score1
+    # c1 = x - 1 >= 0
+    # c2 = x - 2 >= 0
+    drop1 = 1
+    score1 = c1 + 1
+
+  branch 1 then 2 never runs
+    # c1 = x - 1 >= 0
+    # c2 = -x >= 0
+    0 = c1 + c2 + 1
+
+  branch 2 then 1 never runs
+    0 = c1 + c2 + 1
+
+  branch 2 then 2 lowers score1
+    drop1 = 1
+    score1 = c1 + 1
+  """
+
+fn accepted() -> CommandResult {
+  CommandResult { stdout: "stops: the certificate checks exactly for every branch\n" }
+}
+
+fn checked(source: Str, certificate: Str) -> CommandResult {
+  scenarios.write_file("a.loop", source)
+  run_command("check a.loop -", input: certificate)
+}
+
+test "check accepts a certificate by pairs, with one score, two or none" with scenarios {
+  steps = """
+    variables p, i, n
+    when p = 0 and i < n: p' = 1
+    when p = 1: p' = 2
+    when p = 2: p' = 0, i' = i + 1
+    """
+  certificate = """
+    stops
+
+    branch 1 has score1 = n - i
+    branch 1 has score2 = 0
+    branch 2 has score1 = n - i - 1
+    branch 2 has score2 = 2
+    branch 3 has score1 = n - i - 1
+    branch 3 has score2 = 1
+
+    branch 1 then 1 never runs
+      0 = c5 + 1
+    branch 1 then 2 lowers score1
+      drop1 = 1
+      score1 = c3 + 1
+    branch 1 then 3 never runs
+      0 = c4 + 1
+    branch 2 then 1 never runs
+      0 = c4 + 2
+    branch 2 then 2 never runs
+      0 = c4 + 1
+    branch 2 then 3 lowers score2
+      drop1 = 0
+      drop2 = 1
+      score2 = 2
+    branch 3 then 1 lowers score2
+      drop1 = 0
+      drop2 = 1
+      score2 = 1
+    branch 3 then 2 never runs
+      0 = c3 + 1
+    branch 3 then 3 never runs
+      0 = c3 + 2
+    """
+  with_tool(() => {
+    expect checked(inward, inward_certificate) == accepted()
+    expect checked(steps, certificate) == accepted()
+    unscored = "stops\n\nbranch 1 then 1 never runs\n  0 = c1 + c2 + 2\n"
+    expect checked("variables x\nwhen x > 0: x' = -x\n", unscored) == accepted()
+  })
+}
+
+test "a pair may round its conditions, which include the while line's twice" with scenarios {
+  source = """
+    variables d, x, n
+    while 0 < x < n
+    when 2*d >= 1: x' = x + 1
+    when 2*d <= 1: x' = x - 1
+    """
+  certificate = """
+    stops
+
+    branch 1 has score1 = n - x
+    branch 2 has score1 = x
+
+    branch 1 then 1 lowers score1
+      drop1 = 1
+      score1 = c5 + 2
+    branch 1 then 2 never runs
+      let c7 = d - 1
+      2*c7 = c3 - 1
+      0 = c6 + 2*c7 + 1
+    branch 2 then 1 never runs
+      let c7 = d - 1
+      2*c7 = c6 - 1
+      0 = c3 + 2*c7 + 1
+    branch 2 then 2 lowers score1
+      drop1 = 1
+      score1 = c4 + 2
+    """
+  with_tool(() => { expect checked(source, certificate) == accepted() })
+}
+
+test "a pair that can run is neither ruled out nor left out" with scenarios {
+  ruled_out = """
+    stops
+
+    branch 1 has score1 = x
+    branch 2 has score1 = -x
+
+    branch 1 then 1 lowers score1
+      drop1 = 3
+      score1 = c1 + 1
+
+    branch 1 then 2 never runs
+      0 = c1 + c2 + 1
+
+    branch 2 then 1 never runs
+      0 = c1 + c2 + 1
+
+    branch 2 then 2 lowers score1
+      drop1 = 3
+      score1 = c1 + 1
+    """
+  left_out = ruled_out.split_text("\n\n").filter(part => not part.contains("never")).join("\n\n")
+  cycle = "endless\n\nstart x = 1\nbranch 1 gives x = -2\nbranch 2 gives x = 1\n"
+  with_tool(() => {
+    expect checked(overshoot, ruled_out)
+      == rejected("in branch 1 then 2, the equation for 0 has sides that aren't equal")
+    expect checked(overshoot, left_out) == rejected("the certificate doesn't cover branch 1 then 2")
+    expect run_command("prove -", input: overshoot) == CommandResult { exit_code: 1, stdout: cycle }
+  })
+}
+
+test "a pair's drop ends at the second branch's score, after one pass" with scenarios {
+  source = """
+    variables x
+    when x = 0: x' = x + 1
+    when x = 1: x' = x - 1
+    """
+  certificate = """
+    stops
+
+    branch 1 has score1 = -x
+    branch 2 has score1 = x
+
+    branch 1 then 1 never runs
+      0 = c1 + c4 + 1
+    branch 1 then 2 lowers score1
+      drop1 = 1
+      score1 = c2
+    branch 2 then 1 lowers score1
+      drop1 = 1
+      score1 = c1 + 1
+    branch 2 then 2 never runs
+      0 = c2 + c3 + 1
+    """
+  with_tool(() => {
+    expect checked(source, certificate)
+      == rejected("in branch 1 then 2, the equation for drop1 has sides that aren't equal")
+  })
+}
+
+test "check names the first pair that's left out, and counts each branch's scores" with scenarios {
+  with_tool(() => {
+    for pair in ["branch 1 then 1", "branch 1 then 2", "branch 2 then 1", "branch 2 then 2"] {
+      expect checked(inward, inward_certificate.cut_text(pair).0)
+        == rejected("the certificate doesn't cover {pair}")
+    }
+
+    uneven = inward_certificate.replace("score1 = -x", "score1 = -x branch 2 has score2 = 0")
+    expect checked(inward, uneven) == rejected("every branch must have equally many scores")
+  })
+}

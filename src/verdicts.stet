@@ -1,5 +1,5 @@
 // Judges a certificate's text. This is the only way to a verdict of `stops` or `endless`.
-import ./certificate_text { condition_name, drop_name, score_name }
+import ./certificate_text { condition_name, drop_name, pair_name, score_name }
 import ./certificates { Certificate }
 import ./checker { BranchFlaw, Flaw, Quantity }
 import ./loops { Loop }
@@ -19,6 +19,7 @@ pub data Report { verdict: Verdict, text: Text }
 pub spec fn supports(certificate: Certificate, verdict: Verdict, subject: Loop) -> Bool {
   match certificate {
     :stops(ranking) => verdict == :stops and checker.ranks(ranking, subject)
+    :stops_by_pairs(ranking) => verdict == :stops and checker.ranks_pairs(ranking, subject)
     :endless(cycle) => verdict == :endless and checker.repeats(cycle, subject)
   }
 }
@@ -35,7 +36,7 @@ pub fn judge(subject: Loop, text: Str) -> Report {
 
   checker.verify(subject, certificate) catch flaw { return rejection(flaw_text(flaw)) }
   match certificate {
-    :stops(_) => Report {
+    :stops(_) | :stops_by_pairs(_) => Report {
       verdict: :stops,
       text: "stops: the certificate checks exactly for every branch",
     }
@@ -52,6 +53,9 @@ fn flaw_text(flaw: Flaw) -> Text {
   match flaw {
     :wrong_branch_count => "the certificate doesn't cover every branch"
     :in_branch(branch, detail) => "in branch {branch + 1}, {branch_flaw_text(detail)}"
+    :uneven_scores => "every branch must have equally many scores"
+    :missing_pair(first, second) => "the certificate doesn't cover {pair_name(first, second)}"
+    :in_pair(first, second, detail) => "in {pair_name(first, second)}, {branch_flaw_text(detail)}"
     :wrong_value_count => "the start needs one value for each variable"
     :no_passes => "a cycle needs at least one pass"
     :in_pass(pass, detail) => "pass {pass + 1} {detail.message}"

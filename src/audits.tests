@@ -29,27 +29,45 @@ fn listed_point(model: Model, text: Str) -> Point {
 }
 
 pub fn expect_ranking(model: Model, text: Str) {
-  parts = text.split_text("\n\nbranch ").list()
-  expect parts.size == 1 + model.rules.size
+  joined = text.replace("stops\n\nbranch 1 has ", "stops\nbranch 1 has ")
+  parts = joined.split_text("\n\nbranch ").list()
   heading = parts[0].lines().filter(line => not line.is_empty())
   expect heading[0] == "stops"
-  for rule, part in parts[1..] {
+  count = model.rules.size
+  cases: List<List<Int>> = if text.contains("branch 1 then 1 ") {
+    List.filled_by(count * count, at => [at / count, at % count])
+  } else {
+    List.filled_by(count, at => [at])
+  }
+
+  expect parts.size == 1 + cases.size
+  for at, rules in cases {
     for point in models.basis_points(model.names.size) {
-      expect_branch(model, rule, heading[1..], part.lines(), point)
+      expect_case(model, rules, heading[1..], parts[at + 1].lines(), point)
     }
   }
 }
 
-fn expect_branch(model: Model, rule: Size, scores: [Str], lines: [Str], point: Point) {
-  (before, after) = (named(model, point), named(model, model.after(rule, point)))
+// The names and expressions of the scores that are shared, or are this rule's own.
+fn scores_of(rule: Int, lines: [Str]) -> Map<Text, Text> {
+  own = lines.map(line => halves(line.trim_prefix("branch {rule + 1} has "), " = "))
+  Map.of_pairs(own.filter(((name, _)) => name.starts_with("score")))
+}
+
+// A case is one rule, or a pair of them.
+fn expect_case(model: Model, rules: [Int], scores: [Str], lines: [Str], point: Point) {
+  next_point = model.after(rules[0], point)
+  (before, after) = (named(model, point), named(model, next_point))
+  next_scores = scores_of(rules[rules.size - 1], scores)
   var quantities = Values(), conditions = Values()
-  for line in scores {
-    (name, score) = halves(line, " = ")
+  for name, score in scores_of(rules[0], scores) {
     quantities[name] = worth(score, before)
-    quantities[name.replace("score", "drop")] = worth(score, before).sub(worth(score, after))
+    quantities[name.replace("score", "drop")] =
+      worth(score, before).sub(worth(next_scores[name], after))
   }
 
-  for at, value in model.conditions(rule, point) {
+  later = rules[1..].flat_map(rule => model.conditions(rule, next_point))
+  for at, value in model.conditions(rules[0], point) + later {
     (name, condition) = halves(lines[at + 1], " = ")
     expect name == "  # c{at + 1}" and worth(halves(condition, " >= 0").0, before) == value
     conditions["c{at + 1}"] = value
@@ -73,12 +91,13 @@ fn expect_branch(model: Model, rule: Size, scores: [Str], lines: [Str], point: P
     }
   }
 
-  if lines[0] == "{rule + 1} never runs" {
+  title = rules.map(rule => "{rule + 1}").join(" then ")
+  if lines[0] == "{title} never runs" {
     expect shows(bounds, "0", 1)
     return
   }
 
-  level = lines[0].trim_prefix("{rule + 1} lowers score").to_int() else panic("no score is lowered")
+  level = lines[0].trim_prefix("{title} lowers score").to_int() else panic("no score is lowered")
   expect every earlier in 1..level { shows(bounds, "drop{earlier}", 0) }
   expect shows(bounds, "drop{level}", 1) and shows(bounds, "score{level}", 0)
 }

@@ -92,7 +92,7 @@ test "the search does as well as trying every small score" (seed: u64) {
     expect outcome is :ranked(ranking) and ranking.scores.size == 1
   } else if left.is_empty() {
     expect outcome is :ranked(_)
-  } else if outcome is :unranked(open) {
+  } else if outcome is :unranked(open, _) {
     expect open.all(at => left.has(at))
   }
 }

@@ -5,7 +5,7 @@ import big { Integer }
 import ./linear { Linear }
 
 const words_per_effort = 200_000
-const pair_work_per_effort = 100_000_000
+const pair_work_per_effort = 300_000_000
 
 // The upper limit only keeps the budget within an Int. It would take years to spend.
 pub type Effort = Int where 1 <= it <= 1_000_000_000
@@ -14,7 +14,7 @@ pub type Effort = Int where 1 <= it <= 1_000_000_000
 // budget.
 pub fn max_regions(effort: Effort) -> Int { 30 * effort }
 
-pub type Budget { left: Int }
+pub data Budget { left: Int }
 
 pub fn Budget.new(effort: Effort) -> Budget { Budget { left: words_per_effort * effort } }
 
@@ -45,5 +45,38 @@ pub fn Budget.charge(edit self, work: Int) {
 // size.
 pub fn weight(number: Integer) -> Int {
   words = number.magnitude.limbs.size
-  if words <= 1 { 1 } else { words * (4 + words / 16) }
+  1 + words * (words + 16) / 64
+}
+
+fn weight_of(expression: Linear) -> Int {
+  weight(expression.constant) + expression.coefficients.sum(number => weight(number))
+}
+
+// This is about a unit for each byte, so that the budget limits memory too.
+pub fn Budget.charge_for_keeping(edit self, expressions: [Linear]) {
+  @charge(40 * expressions.sum(each => weight_of(each)))
+}
+
+pub fn Budget.charge_for_substituting(edit self, expressions: [Linear], changes: [Linear]) {
+  for expression in expressions {
+    @charge(10 + 2 * weight_of(expression))
+    for at, factor in expression.coefficients {
+      if not factor.is_zero() { @charge(2 * weight_of(changes[at])) }
+    }
+  }
+}
+
+// An estimate of the work that it takes the simplex to bound a quantity under some conditions.
+pub fn Budget.charge_for_bounding(edit self, conditions: [Linear], quantity: Linear) {
+  densest =
+    conditions.map(each => each.coefficients.count(number => not number.is_zero())).max() else 0
+  pivots = 1 + min(densest, conditions.size)
+  @charge(
+    100 + 2 * pivots * pivots * (weight_of(quantity) + conditions.sum(each => weight_of(each)))
+  )
+}
+
+// Some work is charged in advance, so that a search with far too many pairs gives up at once.
+pub fn Budget.charge_for_pairs_of(edit self, branch_count: Size) {
+  @charge(300 * branch_count * branch_count)
 }

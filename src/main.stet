@@ -17,7 +17,7 @@ type Command =
   | check(loop_file: cli.FileOrDash, certificate: cli.FileOrDash)  // verify a certificate
 
 data Search {
-  effort: budgets.Effort = 1,  // search N times as hard for a repeating state
+  effort: budgets.Effort = 1,  // search N times as hard for a cycle, and by pairs of branches
 }
 
 Command is cli.Cli

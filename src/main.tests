@@ -322,3 +322,36 @@ test "check names the first pair that's left out, and counts each branch's score
     expect checked(inward, uneven) == rejected("every branch must have equally many scores")
   })
 }
+
+test "prove gives each branch its own scores where they can't share any" with scenarios {
+  flag = "variables d, x, n while 0 < x < n when d > 0: x' = x + 1 when d <= 0: x' = x - 1"
+  nested = """
+    variables p, i, j, n
+    when p = 0 and i < n: p' = 1
+    when p = 1: p' = 2, j' = 0
+    when p = 2 and j < i: p' = 3
+    when p = 3: p' = 2, j' = j + 1
+    when p = 2 and j >= i: p' = 0, i' = i + 1
+    """
+  with_tool(() => {
+    for source in [inward, flag, nested] {
+      proved = run_command("prove -", input: source)
+      expect proved.exit_code == 0 and proved.stdout.starts_with("stops\n\nbranch 1 has score1 = ")
+      expect checked(source, proved.stdout) == accepted()
+    }
+  })
+}
+
+test "unknown names only the branches that are in doubt" with scenarios {
+  source = """
+    variables p, x, y
+    when p = 0 and x < y: x' = x + 1
+    when p = 0 and x >= y: p' = 1
+    when p = 1: x' = x - 1
+    """
+  with_tool(() => {
+    proved = run_command("prove -", input: source)
+    expect proved.exit_code == 3 and not proved.stdout.contains("--effort")
+    expect proved.stdout.lines()[2] == "No score was found for branch 3."
+  })
+}

@@ -19,6 +19,42 @@ pub fn ranked(edit draw: Sampler, width: Size, score_count: Size) -> Model {
   disguised(edit draw, width, branches)
 }
 
+// The same scores, in a program whose last counter says which of its points it's at. Some counters
+// run backward at each point, so the points can't share their scores.
+pub fn ranked_by_pairs(edit draw: Sampler, width: Size, point_count: Size) -> Model {
+  mirrors = List.filled_by(point_count, _ => any_mirror(edit draw, width))
+  var branches = List<Branch>()
+  for from in 0..point_count {
+    for to in [(from + 1) % point_count, draw.between(0, point_count - 1)] {
+      level = draw.between(0, width - 1)
+      step = if to > from and draw.one_in(2) {
+        Branch { guard: [], update: linear.identity(width) }
+      } else {
+        lowering(edit draw, width, level)
+      }
+
+      offset = linear.variable(width).minus(linear.constant(whole(from)))
+      guard = step.guard.map(each => each.substitute(mirrors[from]))
+      update = mirrors[to].map(each => each.substitute(step.update).substitute(mirrors[from]))
+      branches.push(Branch {
+        guard: guard + [offset, offset.times(whole(-1))],
+        update: update + [linear.constant(whole(to))],
+      })
+    }
+  }
+
+  disguised(edit draw, width + 1, branches)
+}
+
+// Reflects some of the counters. Doing so twice restores them.
+fn any_mirror(edit draw: Sampler, width: Size) -> List<Linear> {
+  linear.identity(width).map(counter => if draw.one_in(2) {
+    counter
+  } else {
+    linear.constant(draw.number()).minus(counter)
+  })
+}
+
 fn lowering(edit draw: Sampler, width: Size, level: Size) -> Branch {
   inside = any_point(edit draw, width)
   other = met_at(edit draw, any_linear(edit draw, width), inside)

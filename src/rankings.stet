@@ -8,29 +8,35 @@ import ./linear { Linear, whole }
 import ./loops { Branch, Loop }
 
 // `unranked` has the positions of the branches that no score was found for. The others can each be
-// taken only so many times, so a cycle is made of these.
-pub type Outcome = ranked(Ranking) | unranked(List<Int>)
+// taken only so many times, so a cycle is made of these. It also has the scores that the others
+// lower.
+pub type Outcome = ranked(Ranking) | unranked(open: List<Int>, scores: List<Linear>)
 
-// A branch, and what has been shown of it so far. Its guard ends with the lemmas' conditions.
-type Case { branch: Branch, lemmas: List<Lemma>, drops: List<Equation> = [], argument: Argument? }
+// A branch or a pair, and what has been shown of it. Its guard ends with the lemmas' conditions.
+pub type Case {
+  pub readonly branch: Branch,
+  lemmas: List<Lemma>,
+  drops: List<Equation> = [],
+  argument: Argument?,
+}
 
 pub fn search(subject: Loop) -> Outcome {
   var cases = subject.branches.map(branch => Case(branch)), scores = List<Linear>()
   loop {
-    open = List.filled_by(cases.size, at => at).filter(at => cases[at].argument is none)
+    open = List.filled_by(cases.size, at => at).filter(at => not cases[at].is_settled())
     if open.is_empty() {
       return :ranked(Ranking { scores, proofs: cases.map(case => case.finished_proof()) })
     }
 
     branches = open.map(at => cases[at].branch)
-    slope = next_score(subject.variables.size, branches) else return :unranked(open)
+    slope = next_score(subject.variables.size, branches) else return :unranked(open, scores)
     score = lifted(slope, branches)
-    for at in open { cases[at].add_score(score) }
+    for at in open { cases[at].add_score(score, score) }
     scores.push(score)
   }
 }
 
-fn Case.new(branch: Branch) -> Case {
+pub fn Case.new(branch: Branch) -> Case {
   var lemmas = List<Lemma>()
   for at, condition in branch.guard {
     if rounding_lemma(at, condition) is some(lemma) { lemmas.push(lemma) }
@@ -55,16 +61,22 @@ fn rounding_lemma(position: Size, original: Linear) -> Lemma? {
   Lemma { condition, equation: Equation { scale, sum } }
 }
 
-fn Case.add_score(edit self, score: Linear) {
-  if show_drop(@branch, score, 1) is some(drop)
+pub fn Case.is_settled(self) -> Bool { @argument is not none }
+
+// `next` is the score that applies after the pass.
+pub fn Case.add_score(edit self, score: Linear, next: Linear) {
+  fall = score.drop_to(next, @branch.changes)
+  if show_at_least(@branch.guard, fall, 1) is some(drop)
       and show_at_least(@branch.guard, score, 0) is some(bound) {
     @argument = :lowers(Descent { drops: @drops + [drop], bound })
   } else {
-    @drops.push(show_drop(@branch, score, 0) else panic("no open branch raises a new score"))
+    @drops.push(
+      show_at_least(@branch.guard, fall, 0) else panic("no open branch raises a new score")
+    )
   }
 }
 
-fn Case.finished_proof(self) -> BranchProof {
+pub fn Case.finished_proof(self) -> BranchProof {
   BranchProof { lemmas: @lemmas, argument: @argument else panic("no branch is open") }
 }
 

@@ -12,7 +12,7 @@ fn scores_for(branches: Str) -> Text {
       checker.verify(subject, :stops(ranking))
       ranking.scores.map(score => syntax.expression_text(score, subject.variables)).join(", ")
     }
-    :unranked(open) => "none for {open}"
+    :unranked(open, _) => "none for {open}"
   }
 }
 

@@ -1,9 +1,10 @@
 // Runs the searches, and has the checker judge what they find, as the text that will be printed.
-import ./budgets { Effort }
+import ./budgets { Budget, Effort }
 import ./certificate_text
 import ./certificates { Certificate }
 import ./cycles
 import ./loops { Loop }
+import ./pair_rankings
 import ./rankings
 import ./verdicts { Report, supports }
 import ./walks
@@ -15,9 +16,9 @@ pub fn solve(subject: Loop, effort: Effort) -> Report {
   // Given just the loop and the text, the checker comes to the same verdict.
   claim result.verdict == :unknown or verdicts.judge(subject, result.text).verdict == result.verdict
 
-  open = match rankings.search(subject) {
+  (open, shared) = match rankings.search(subject) {
     :ranked(ranking) => return certified(subject, :stops(ranking))
-    :unranked(positions) => positions
+    :unranked(positions, scores) => (positions, scores)
   }
 
   longest = match cycles.search(subject, open, effort) {
@@ -25,8 +26,16 @@ pub fn solve(subject: Loop, effort: Effort) -> Report {
     :none_found(passes) => passes
   }
 
-  cycle = walks.search(subject, open, effort) else return unknown(open, longest)
-  certified(subject, :endless(cycle))
+  if walks.search(subject, open, effort) is some(cycle) {
+    return certified(subject, :endless(cycle))
+  }
+
+  var budget = Budget.for_pairs(effort)
+  match pair_rankings.search(subject, shared, open, edit budget) {
+    :ranked(ranking) => certified(subject, :stops_by_pairs(ranking))
+    :unranked(doubtful) => unknown(doubtful, longest, is_out_of_budget: false)
+    :out_of_budget(doubtful) => unknown(doubtful, longest, is_out_of_budget: true)
+  }
 }
 
 fn certified(subject: Loop, certificate: Certificate) -> Report {
@@ -38,7 +47,7 @@ fn certified(subject: Loop, certificate: Certificate) -> Report {
   Report { verdict: judgment.verdict, text }
 }
 
-fn unknown(open: [Int], longest_cycle: Int) -> Report {
+fn unknown(open: [Int], longest_cycle: Int, is_out_of_budget: Bool) -> Report {
   claim result.verdict == :unknown and result.text.starts_with("unknown")
 
   branches = if open.size == 1 { "branch" } else { "branches" }
@@ -48,10 +57,16 @@ fn unknown(open: [Int], longest_cycle: Int) -> Report {
     "in cycles of up to {longest_cycle.with_noun("pass", "passes")} or in sample runs"
   }
 
+  advice = if is_out_of_budget {
+    "\nThe budget ran out in the search by pairs of branches. Try a larger --effort."
+  } else {
+    ""
+  }
+
   text = """
     unknown
 
-    No score was found for {branches} {open.map(position => "{position + 1}").join(", ")}.
+    No score was found for {branches} {open.map(position => "{position + 1}").join(", ")}.{advice}
     No repeating state was found, {extent}.
     This shows neither that the loop stops nor that it's endless.
     """

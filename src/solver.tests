@@ -160,6 +160,22 @@ test "a loop with planted scores gets a certificate that holds as printed" (seed
   expect audited_verdict(edit draw, planted.ranked(edit draw, width, length)) == :stops
 }
 
+test "a program with scores planted at each point gets a certificate that holds as printed" (
+  seed: u64,
+) {
+  set_time_limit(120s)
+  var draw = Sampler(seed)
+  (width, point_count) = (draw.between(1, 3), draw.between(2, 3))
+  expect audited_verdict(edit draw, planted.ranked_by_pairs(edit draw, width, point_count))
+    == :stops
+}
+
+test "a variable may share its name with a word of a certificate by pairs" {
+  name = each("branch", "has", "then", "never", "lowers", "score2")
+  source = "variables x when x > 0: x' = x - 1 when x < 0: x' = x + 1".replace("x", name)
+  expect solve(loop_text.parse(source), 1).verdict == :stops
+}
+
 test "a loop with a planted cycle gets values that return as printed" (seed: u64) {
   set_time_limit(120s)
   var draw = Sampler(seed)

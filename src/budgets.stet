@@ -43,9 +43,17 @@ pub fn Budget.charge(edit self, work: Int) {
 
 // The work of multiplying or dividing by a number, which grows with the square of a long one's
 // size.
-pub fn weight(number: Integer) -> Int {
-  words = number.magnitude.limbs.size
-  1 + words * (words + 16) / 64
+pub fn weight(number: Integer) -> Int { weight_of_words(number.magnitude.limbs.size) }
+
+fn weight_of_words(words: Int) -> Int { 1 + words * (words + 16) / 64 }
+
+// An estimate of the simplex's work for each word of some conditions on `width` unknowns. Each
+// pivot goes through all their numbers, and makes them longer.
+pub fn work_per_word(width: Size, conditions: [Linear]) -> Int {
+  lengths =
+    conditions.flat_map(each => each.coefficients.map(number => number.magnitude.bit_length()))
+  pivots = 1 + min(width, conditions.size)
+  10 * pivots * weight_of_words(pivots * (lengths.max() else 0) / 64)
 }
 
 fn weight_of(expression: Linear) -> Int {

@@ -13,6 +13,7 @@ import ./loops { Loop }
 import ./pair_scores
 import ./pairs { Pair, Score, branches_of }
 import ./rankings { Case }
+import ./whole_scores
 
 // The last two have the positions of the branches that are still in doubt.
 pub type Outcome = ranked(PairRanking) | unranked(List<Int>) | out_of_budget(List<Int>)
@@ -63,9 +64,20 @@ fn case_for(subject: Loop, first: Size, second: Size, edit budget: Budget) -> Ca
   Case(pass)
 }
 
+// The search in whole numbers is slow, so it waits until nothing else is left to try.
 fn Progress.settle_groups(edit self, width: Size, edit budget: Budget) {
-  while @waiting.pop() is some(group) {
-    if pair_scores.find(width, group, edit budget) is some(score) {
+  var stuck = List<List<Pair>>()
+  loop {
+    while @waiting.pop() is some(group) {
+      if pair_scores.find(width, group, edit budget) is some(score) {
+        @add_score(group, score, edit budget)
+      } else {
+        stuck.push(group)
+      }
+    }
+
+    group = stuck.pop() else return
+    if whole_scores.find(width, group, edit budget) is some(score) {
       @add_score(group, score, edit budget)
     }
   }

@@ -64,3 +64,13 @@ test "wherever the budget runs out, the search says so" {
 
   expect work > 0
 }
+
+// The drop in z is x - 1, and fractions would let x be 1/2.
+test "a score is found that only the rounding of its bound lets through" {
+  branches = """
+    while x + y >= 1 and x >= y
+    when z > 0: z' = z - x + 1, p' = z, y' = y + 1
+    when p > 0: z' = z - x + 1, p' = p - 1, x' = x + y
+    """
+  expect summary(branches) == "ranked"
+}

@@ -9,6 +9,11 @@ import ./linear { Linear, whole }
 // Fractions in their lowest terms, over one positive denominator.
 pub data Solution { numerators: List<Integer>, denominator: Integer }
 
+// An expression's value at these fractions, times their denominator.
+pub fn Solution.numerator_of(self, expression: Linear) -> Integer {
+  Linear { ..expression, constant: expression.constant.mul(@denominator) }.evaluate(@numerators)
+}
+
 // `denominator` times the unknown `label` equals the expression, whose variables are the tableau's
 // columns. The caller's unknowns have the first labels, and each condition's surplus has one after.
 type Row { label: Size, denominator: Integer, expression: Linear }

@@ -77,14 +77,12 @@ fn Region.split_at(self, expression: Linear) -> (Region, Region) {
 
 // A condition that's exactly 0 at the region's smallest fractions.
 fn Region.condition_through(self, point: simplex.Solution) -> Linear {
-  @conditions.first_where(condition => {
-    scaled = Linear { ..condition, constant: condition.constant.mul(point.denominator) }
-    scaled.evaluate(point.numerators).is_zero()
-  }) else panic("only a condition keeps the smallest fractions from 0")
+  @conditions.first_where(condition => point.numerator_of(condition).is_zero())
+    else panic("only a condition keeps the smallest fractions from 0")
 }
 
 // Unlike the simplex's own, these fractions may be negative.
-fn smallest_fractions(width: Size, conditions: [Linear]) -> simplex.Solution? {
+pub fn smallest_fractions(width: Size, conditions: [Linear]) -> simplex.Solution? {
   signed = List.filled_by(width, at => linear.variable(at).minus(linear.variable(width + at)))
   found = try simplex.minimize(
     List.filled(2 * width, u8(1)),

@@ -59,7 +59,10 @@ fn Progress.start(edit self, subject: Loop, open: [Int], edit budget: Budget) {
 
 fn case_for(subject: Loop, first: Size, second: Size, edit budget: Budget) -> Case {
   pass = subject.branches[first].leading_to(subject.branches[second])
-  budget.charge_for_substituting(subject.branches[second].guard, pass.changes)
+  budget.charge_for_substituting(pass.guard, pass.changes)
+
+  // A program counter rules out nearly every pair in this way.
+  if Case.plainly_impossible(pass) is some(case) { return case }
   budget.charge_for_bounding(pass.guard, linear.zero())
   Case(pass)
 }

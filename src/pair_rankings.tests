@@ -74,3 +74,11 @@ test "a score is found that only the rounding of its bound lets through" {
     """
   expect summary(branches) == "ranked"
 }
+
+test "pairs that a program counter rules out cost little, however long their guards are" {
+  bounds = List.filled_by(20, at => "x + {at}*y + z > -{at * at}").join(" and ")
+  steps = List.filled_by(20, at => "when p = {at}: p' = {at + 1}").join(" ")
+  var budget = Budget { left: 5_000_000 }
+  branches = "while {bounds} {steps} when p = 20 and x < 9: p' = 21 when p = 21: p' = 0, x' = x + 1"
+  expect outcome_for(branches, edit budget) is :ranked(_)
+}

@@ -51,6 +51,13 @@ pub fn Case.new(branch: Branch) -> Case {
   }
 }
 
+// Settles a branch that has a condition such as -1 >= 0, without solving anything.
+pub fn Case.plainly_impossible(branch: Branch) -> Case? {
+  at = try branch.guard.find_where(each => each.constant.negative and each.is_constant())
+  sum = linear.variable(at).minus(linear.constant(branch.guard[at].constant))
+  Case { branch, lemmas: [], argument: :never_runs(Equation { scale: whole(1), sum }) }
+}
+
 // Farkas' lemma allows fractions, so it's given what rounding adds to each condition, if anything.
 fn rounding_lemma(position: Size, original: Linear) -> Lemma? {
   scale = division.common_divisor(whole(0), original.coefficients)

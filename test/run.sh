@@ -30,6 +30,9 @@ prove_and_check 0 "$examples/halves.loop"
 expect_text certificate 'let c3 = y - 1'
 prove_and_check 0 "$examples/nested.loop"
 expect_text certificate 'score2 = i - j'
+prove_and_check 0 "$examples/inward.loop"
+expect_text certificate 'branch 2 has score1 = -x'
+expect_exit 4 "$PROGRAM" check "$examples/overshoot.loop" certificate
 prove_and_check 1 "$examples/overshoot.loop"
 prove_and_check 0 "$examples/euclid.loop"
 expect_text certificate 'score1 = x + y'

@@ -1,14 +1,17 @@
 #!/bin/sh
 # Tests that large, simple loops get a verdict from the built program, $PROGRAM, in good time. Each
-# takes about a second or less, so the limit only catches work that grows far faster than the loop.
+# takes a few seconds at most, so the limit only catches work that grows far faster than the loop.
 set -eu
 
-# Proves the loop on standard input, and checks its certificate. The argument is its description.
+# Proves the loop on standard input, and checks its certificate. The arguments are its description,
+# and any options.
 expect_stops() {
+  description=$1
+  shift
   cat > loop
-  timeout 30 "$PROGRAM" prove loop > certificate \
+  timeout 30 "$PROGRAM" prove loop "$@" > certificate \
     && timeout 30 "$PROGRAM" check loop certificate > out \
-    || { echo "$1: expected exit code 0 within 30 seconds, but got $?"; exit 1; }
+    || { echo "$description: expected exit code 0 within 30 seconds, but got $?"; exit 1; }
 }
 
 # Each branch trades one x for as many y as a line of standard input says.
@@ -44,3 +47,43 @@ for condition in 'x + &*y > -&*&' 'x > -&' '2*x + 2*&*y > -2*&*&' '2*y = 2*& + 1
     echo ": x' = x - 1"
   } | expect_stops "a long guard of $condition"
 done
+
+# The same, for a loop that gets `unknown`. The second argument is a line of that report.
+expect_unknown() {
+  code=0
+  timeout 30 "$PROGRAM" prove - > report || code=$?
+  [ "$code" = 3 ] && grep -qxF -- "$2" report \
+    || { echo "$1: expected exit code 3 and '$2', but got $code: $(head -n 6 report)"; exit 1; }
+}
+
+# A loop whose body has $1 program points, and that counts i up while $2 holds.
+chain() {
+  echo "variables p, i, n, x, y when p = 0 and $2: p' = 1"
+  seq "$1" | sed "s/.*/when p = &: p' = & + 1, x' = x + &*y, y' = y - i/"
+  echo "when p = $1 + 1: p' = 0, i' = i + 1"
+}
+
+ran_out='The budget ran out in the search by pairs of branches. Try a larger --effort.'
+chain 100 'i < n' | expect_stops 'a chain of 100'
+chain 700 'i < n' | expect_unknown 'a chain of 700' "$ran_out"
+chain 700 'i < n' | expect_stops 'a chain of 700, with more effort' --effort 2
+chain 3000 'i < n' | expect_unknown 'a chain of 3,000' "$ran_out"
+
+chain 100 'i > n and x + y > 0 and x >= y' \
+  | expect_unknown 'a chain with no bound' "No score was found for branches $(seq -s ', ' 102)."
+if grep -F -- --effort report; then exit 1; fi
+
+# An if/else at each of 100 program points, with the loop's own test written last.
+{
+  echo 'variables p, i, n, x, y'
+  seq 100 | sed "s/.*/when p = & and x > y: p' = & + 1, x' = x - &/"
+  seq 100 | sed "s/.*/when p = & and x <= y: p' = & + 1, y' = y + i/"
+  echo "when p = 101: p' = 0, i' = i + 1 when p = 0 and i < n: p' = 1"
+} | expect_stops 'a chain of 100 choices'
+
+# Branches that share a score cost the search by pairs nothing.
+{
+  rising | trades
+  echo "when z > 0: z' = z + 1 when z = 0: z' = -1 when z < -1: z' = z + 1"
+} | expect_unknown 'one doubtful branch among thousands' 'No score was found for branch 2002.'
+if grep -F -- --effort report; then exit 1; fi

@@ -36,4 +36,9 @@ None.
 - One score is preferred to a list, but a list isn't always the shortest possible.
 - `prove` tries pairs last, after shared scores and cycles, and with a budget of their own.
 - If that budget runs out, `unknown` still has its "No score was found" line, which may then name
-  branches that more effort would clear.
+  branches that more effort would clear. If the budget only falls short of writing out every pair,
+  it names the branches that share no score.
+- Where a pair's conditions have corners that aren't whole, the search may use up any budget without
+  ruling a certificate out. The report then suggests `--effort` all the same.
+- A certificate by pairs begins with any scores that some branches share, and may have more scores
+  than it needs.

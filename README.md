@@ -1,8 +1,9 @@
 # loopstop
 
 Proves that a loop over whole numbers stops. It uses Farkas' lemma to solve for a score that falls
-on every pass and can't fall forever, or else for an ordered list of scores. It prints a certificate
-that a separate checker verifies, a state that repeats, or `unknown`.
+on every pass and can't fall forever, or else for an ordered list of scores. Failing that, it gives
+each branch its own, by which branch can follow which. It prints a certificate that a separate
+checker verifies, a state that repeats, or `unknown`.
 
     stet release -o out/loopstop
     out/loopstop prove examples/nested.loop > out/nested.proof
@@ -84,11 +85,67 @@ For examples/overshoot.loop, the certificate is a cycle:
     branch 1 gives x = -2
     branch 2 gives x = 1
 
+## A certificate by pairs
+
+In a loop with a flag or a program counter, the branches often can't share their scores. Nor can
+those of examples/inward.loop:
+
+    variables x
+    when x > 0: x' = x - 1
+    when x < 0: x' = x + 1
+
+So `prove` prints a second form of certificate. `check` takes either form, but not a mixture.
+
+    stops
+
+    branch 1 has score1 = x
+    branch 2 has score1 = -x
+
+    branch 1 then 1 lowers score1
+      # c1 = x - 1 >= 0
+      # c2 = x - 2 >= 0
+      drop1 = 1
+      score1 = c1 + 1
+
+    branch 1 then 2 never runs
+      # c1 = x - 1 >= 0
+      # c2 = -x >= 0
+      0 = c1 + c2 + 1
+
+    branch 2 then 1 never runs
+      # c1 = -x - 1 >= 0
+      # c2 = x >= 0
+      0 = c1 + c2 + 1
+
+    branch 2 then 2 lowers score1
+      # c1 = -x - 1 >= 0
+      # c2 = -x - 2 >= 0
+      drop1 = 1
+      score1 = c1 + 1
+
+Each branch has its own scores, and all have equally many, possibly none. Then comes every ordered
+pair of branches, once, in that order. `branch A then B` is a pass by A after which B can run, and
+speaks of the values before that pass.
+
+- Its conditions are A's, and then B's with A's updates put in. Both include the `while` line's.
+- `score1` is A's score. `drop1` is A's score before the pass, minus B's score after it.
+- Equations and `let` work as above, and `never runs` shows that B can't follow A.
+
+Measure each state of a run by the scores of the branch that's taken from it. Every pass but the
+last lowers one of them, from at least 0, and raises no earlier one. So the run has to end.
+
 ## When the answer is unknown
 
 Some loops stop but have no list of linear scores, such as examples/thrown.loop. Some have scores
 that hold only for whole numbers, in a way that rounding each condition by itself doesn't show.
 Others run forever without repeating.
+
+The "No score was found" line names the part that's in doubt: the branches that lie on a circle of
+pairs that were neither ruled out nor given a falling score.
+
+The search by pairs rounds each condition by itself, and finds a certificate wherever one exists
+without further `let` lines, unless its budget runs out. Then the report says so, and may name more
+branches. `--effort` multiplies that budget.
 
 The search for a cycle is also bounded. It solves for short cycles, and runs the loop from sample
 values to find long ones. `prove FILE --effort 10` gives it ten times the budget. That counts work
@@ -102,15 +159,22 @@ the square of the number of variables, to about 400 MB for 1,000. If every branc
 score, the time and the certificate grow with the square of their number, to about 18 seconds and
 18 MB for 1,600.
 
+A certificate by pairs always grows with the square of the number of branches. A chain of 100 program
+points takes under a second and prints 1 MB. One of 600 takes a few seconds and 400 MB of memory, and
+prints 45 MB, which is about as far as the default budget goes. Spending all of it takes up to about
+5 seconds.
+
 ## What's proved, and what's tested
 
 **Proved,** for numbers of any size, in every run that doesn't panic:
 - A loop that's accepted is the one that its text describes. The whole text follows the format, and
   in every state, each branch can run just when its text says, and gives the values that its text
   says. src/grammar.stet defines that meaning, from the bytes up, and is the part to read and trust.
-- If the checker accepts a `stops` certificate, then in every branch, from every state that its
-  guard allows, a score falls from at least 0 and no earlier one rises (src/checker.stet). Such a
-  loop has no infinite run (src/termination.stet).
+- If the checker accepts a `stops` certificate with shared scores, then in every branch, from every
+  state that its guard allows, a score falls from at least 0 and no earlier one rises
+  (src/checker.stet). Such a loop has no infinite run (src/termination.stet).
+- If it accepts one by pairs, the same holds from each branch's scores to those of every branch that
+  can follow it, whatever the certificate calls impossible. Such a loop has no infinite run either.
 - If it accepts an `endless` certificate, the values that it read follow one another by real passes
   and end where they began, so the loop can go on forever.
 - Neither command gives `stops` or `endless` without such a certificate for the loop that it read.
@@ -134,6 +198,10 @@ aren't trusted, and if one proposed a wrong certificate, the program would panic
   scores, lists and short cycles in generated loops (src/planted.tests), and allow a cycle to be
   missed only in a thin triangle. They also compare with brute force: every small score, every
   cycle in a box, and the simplex's and the whole-number solver's answers.
+- That the search by pairs finds what it should, names only the branches in doubt, and says when its
+  budget ran out. The tests plant scores at each point of generated programs, and compare with every
+  small score. test/scale.sh tries chains of 100 to 3,000 program points.
+- That a certificate by pairs is rejected if it's out of order, or mixed with the other form.
 - That 2,000 simple branches in various orders, or a guard of 2,000 conditions, get a verdict in
   good time (test/scale.sh).
 - That `unknown` doesn't count a length of cycle that the search gave up on.

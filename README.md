@@ -159,10 +159,10 @@ the square of the number of variables, to about 400 MB for 1,000. If every branc
 score, the time and the certificate grow with the square of their number, to about 18 seconds and
 18 MB for 1,600.
 
-A certificate by pairs always grows with the square of the number of branches. A chain of 100 program
-points takes under a second and prints 1 MB. One of 600 takes a few seconds and 400 MB of memory, and
-prints 45 MB, which is about as far as the default budget goes. Spending all of it takes up to about
-5 seconds.
+A certificate by pairs always grows with the square of the number of branches. A chain of 100
+program points takes under a second and prints 1 MB. One of 600 takes a few seconds and 400 MB of
+memory, and prints 45 MB, which is about as far as the default budget goes. Spending all of it has
+taken up to 5 seconds.
 
 ## What's proved, and what's tested
 

@@ -164,10 +164,6 @@ fn check_pair_ranking(subject: Loop, ranking: PairRanking) {
 
   check_coverage(count, proofs)
   for first in 0..count {
-    invariant every done in 0..first {
-      every second in 0..count { pair_descends(subject, scores, done, second) }
-    }
-
     for second in 0..count {
       invariant every done in 0..second { pair_descends(subject, scores, first, done) }
 

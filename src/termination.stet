@@ -48,6 +48,8 @@ pub proof fn loops_ranked_by_pairs_stop(
     states(next.count),
     states(next.count + 1),
   )
+
+  // No score descends here, so one of these two passes can't be taken.
   prove not subject.can_pass(states(last.count), states(last.count + 1))
     or not subject.can_pass(states(next.count), states(next.count + 1))
 }

@@ -1,7 +1,11 @@
 # Notes
 
 ## Open questions
-None.
+- The ticket for `--short` doesn't say what `check` does when `other pairs never run` is false. Rules
+  1, 2 and 8 forbid trusting the line, so the checker works out a contradiction for each pair that's
+  left out, and rejects the certificate if it finds none. For rule 5, it does that by elimination of
+  its own, and calls none of the solver's searches. Is that much work in the checker acceptable? If
+  not, `--short` would have to keep the `never runs` entries that aren't plain at a glance.
 
 ## Rules that must always hold
 1. If I'm told that my loop stops, it does: from any whole numbers, whichever branches it takes.
@@ -28,7 +32,13 @@ None.
 - A `stops` certificate with shared scores lists every branch once, in the loop's order. A cycle
   lists every variable in the order declared.
 - A certificate by pairs that leaves some out is rejected for the first of them, before any equation
-  is checked. One that repeats a pair, or has two out of order, doesn't follow the format.
+  is checked. If it ends with `other pairs never run`, that's the first one whose conditions, each
+  rounded by itself, some fractions meet. One that repeats a pair, or has two out of order, doesn't
+  follow the format.
+- Only comments and blank space may follow `other pairs never run`. A certificate with shared scores,
+  or a cycle, that has the line doesn't follow the format.
+- `--short` leaves out every pair that never runs, and prints that line only if there was one. It
+  spends the same budget as without, even for writing out every pair, so that no verdict changes.
 - A branch's or a pair's equations come in the order that `prove` prints: each `let`, each drop from
   `drop1` on, and then the score.
 - A certificate whose text doesn't follow the format is `rejected`, with code 4. Code 2 is for a

@@ -1,4 +1,4 @@
-// Division and common divisors, which the solver needs and the checker doesn't.
+// Division and common divisors, which it takes to find an equation, but not to check one.
 import big { Integer }
 import ./linear { Linear, whole }
 
@@ -24,10 +24,14 @@ pub fn common_divisor(first: Integer, others: [Integer]) -> Integer {
 // same whole numbers meet it, but fewer fractions do: 2*x - 1 >= 0 becomes x - 1 >= 0.
 pub fn rounded(condition: Linear) -> Linear {
   divisor = common_divisor(whole(0), condition.coefficients)
-  if divisor.is_zero() { return condition }
+  if divisor.is_zero() { condition } else { divided(condition, divisor) }
+}
+
+// Divides each of the expression's numbers, and rounds down.
+pub fn divided(expression: Linear, divisor: Integer) -> Linear {
   Linear {
-    coefficients: condition.coefficients.map(number => floor_div(number, divisor)),
-    constant: floor_div(condition.constant, divisor),
+    coefficients: expression.coefficients.map(number => floor_div(number, divisor)),
+    constant: floor_div(expression.constant, divisor),
   }
 }
 

@@ -2,7 +2,7 @@
 // branches that lower it, and the next is sought for the rest. What's found is only a proposal.
 import random
 import ./certificates { Argument, BranchProof, Descent, Equation, Lemma, Ranking }
-import ./division
+import ./contradictions
 import ./farkas { show_at_least }
 import ./linear { Linear, whole }
 import ./loops { Branch, Loop }
@@ -37,11 +37,7 @@ pub fn search(subject: Loop) -> Outcome {
 }
 
 pub fn Case.new(branch: Branch) -> Case {
-  var lemmas = List<Lemma>()
-  for at, condition in branch.guard {
-    if rounding_lemma(at, condition) is some(lemma) { lemmas.push(lemma) }
-  }
-
+  lemmas = contradictions.rounding_lemmas(branch.guard)
   guard = branch.guard + lemmas.map(lemma => lemma.condition)
   contradiction = show_at_least(guard, linear.zero(), 1)
   Case {
@@ -53,19 +49,8 @@ pub fn Case.new(branch: Branch) -> Case {
 
 // Settles a branch that has a condition such as -1 >= 0, without solving anything.
 pub fn Case.plainly_impossible(branch: Branch) -> Case? {
-  at = try branch.guard.find_where(each => each.constant.negative and each.is_constant())
-  sum = linear.variable(at).minus(linear.constant(branch.guard[at].constant))
-  Case { branch, lemmas: [], argument: :never_runs(Equation { scale: whole(1), sum }) }
-}
-
-// Farkas' lemma allows fractions, so it's given what rounding adds to each condition, if anything.
-fn rounding_lemma(position: Size, original: Linear) -> Lemma? {
-  scale = division.common_divisor(whole(0), original.coefficients)
-  condition = division.rounded(original)
-  remainder = original.constant.sub(scale.mul(condition.constant))
-  if scale.is_zero() or remainder.is_zero() { return none }
-  sum = linear.variable(position).minus(linear.constant(remainder))
-  Lemma { condition, equation: Equation { scale, sum } }
+  equation = try contradictions.false_constant(branch.guard)
+  Case { branch, lemmas: [], argument: :never_runs(equation) }
 }
 
 pub fn Case.is_settled(self) -> Bool { @argument is not none }

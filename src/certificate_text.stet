@@ -10,6 +10,8 @@ import ./loops { Branch, Loop }
 import ./syntax { expression_text, read_expression }
 import ./tokens { eat_keyword, eat_token, expect_keyword, expect_token, next_byte, next_offset }
 
+const closing_line = "other pairs never run"
+
 pub fn condition_name(position: Int) -> Text { "c{position + 1}" }
 pub fn score_name(position: Int) -> Text { "score{position + 1}" }
 pub fn drop_name(position: Int) -> Text { "drop{position + 1}" }
@@ -60,6 +62,7 @@ fn pair_ranking_paragraphs(subject: Loop, ranking: PairRanking) -> List<Paragrap
     paragraphs.push(proof_paragraph(pair_name(first, second), pair, variables, shown))
   }
 
+  if ranking.others_never_run { paragraphs.push([closing_line]) }
   paragraphs
 }
 
@@ -128,7 +131,7 @@ pub fn parse(subject: Loop, text: Str) -> Certificate {
 
 // The first line after `stops` decides the form, and the rest has to keep to it.
 fn is_by_pairs(take ahead: Scanner) -> Bool {
-  if not eat_keyword(edit ahead, "branch") { return false }
+  if not eat_keyword(edit ahead, "branch") { return eat_closing_line(edit ahead) }
   _ = tokens.read_number(edit ahead)
   eat_keyword(edit ahead, "has") or eat_keyword(edit ahead, "then")
 }
@@ -154,7 +157,7 @@ fn read_ranking(edit input: Scanner, subject: Loop) -> Ranking {
   Ranking { scores, proofs }
 }
 
-// Pairs may be left out here, so that the checker can name the first that is.
+// Pairs may be left out here, since it's for the checker to judge those.
 fn read_pair_ranking(edit input: Scanner, subject: Loop) -> PairRanking {
   var scores = List.filled(subject.branches.size, List<Linear>()), proofs = List<PairProof>()
   var last_scored = 0
@@ -184,7 +187,23 @@ fn read_pair_ranking(edit input: Scanner, subject: Loop) -> PairRanking {
     proofs.push(PairProof { first, second, shown })
   }
 
-  PairRanking { scores, proofs }
+  others_never_run = eat_closing_line(edit input)
+  if others_never_run and next_byte(edit input) is not none {
+    fail input.error("only comments may follow `{closing_line}`")
+  }
+
+  PairRanking { scores, proofs, others_never_run }
+}
+
+// Reads all of its words, or none.
+fn eat_closing_line(edit input: Scanner) -> Bool {
+  var ahead = input
+  for word in closing_line.words() {
+    if not eat_keyword(edit ahead, word) { return false }
+  }
+
+  input = ahead
+  true
 }
 
 fn read_branch_position(edit input: Scanner, subject: Loop) -> Size {

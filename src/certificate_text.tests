@@ -129,3 +129,25 @@ test "the two forms can't be mixed" {
   expect pair_complaint("branch 2 has score1", "score1") == "expected `branch`"
   expect complaint_after("branch 3", "branch 3 then 1") == "expected `lowers` or `never runs`"
 }
+
+test "the closing line is read in any layout, and written after a blank line" {
+  subject = loop_text.parse(pair_loop)
+  ending = each(" other pairs never run", "\r\nother # few\n pairs\tnever\nrun # the end\n\n")
+  expect write(subject, parse(subject, sample_pairs + ending))
+    == "{sample_pairs}\n\nother pairs never run"
+}
+
+test "the closing line comes whole, once and last, and only in a certificate by pairs" {
+  line = "other pairs never run"
+  misplaced = "only comments may follow `{line}`"
+  expect complaint(pair_loop, "{sample_pairs} {line} {line}") == misplaced
+  expect pair_complaint("branch 2 then 2", "{line} branch 2 then 2") == misplaced
+  expect complaint_after("stops", "stops {line}") == misplaced
+  for ending in ["other", "other pairs never", "other pairs never runs"] {
+    expect complaint(pair_loop, "{sample_pairs} {ending}") == "expected `branch`"
+  }
+
+  expect complaint(sample_loop, "{sample_ranking} {line}") == "expected `branch`"
+  expect complaint(sample_loop, "stops branch 1 never runs 0 = 1 {line}") == "expected `branch`"
+  expect complaint(swap_loop, "{sample_cycle} {line}") == "expected `branch`"
+}

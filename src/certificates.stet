@@ -27,7 +27,12 @@ pub data Ranking { scores: List<Linear>, proofs: List<BranchProof> }
 pub data PairProof { first: Size, second: Size, shown: BranchProof }
 
 // Each branch's own list of scores, and a proof for each ordered pair of branches, in their order.
-pub data PairRanking { scores: List<List<Linear>>, proofs: List<PairProof> }
+// With `others_never_run`, pairs may be left out, and the checker has to rule those out itself.
+pub data PairRanking {
+  scores: List<List<Linear>>,
+  proofs: List<PairProof>,
+  others_never_run: Bool = false,
+}
 
 // The position of the branch that's taken, and the values that it leaves in the variables.
 pub data Pass { branch: Size, values: List<Integer> }

@@ -1,9 +1,10 @@
-// Decides whether a certificate is right, by multiplying out its equations. It searches for
-// nothing, and imports none of the solver.
+// Decides whether a certificate is right, by multiplying out its equations. It works out only
+// those of the pairs that a certificate leaves out, and imports none of the solver.
 import big { Integer }
 import ./certificates {
   BranchProof, Certificate, Cycle, Descent, Equation, PairProof, PairRanking, Pass, Ranking,
 }
+import ./contradictions
 import ./linear { Linear, State, state_of, whole }
 import ./loops { Branch, Loop, all_hold }
 
@@ -157,30 +158,65 @@ fn check_pair_ranking(subject: Loop, ranking: PairRanking) {
   claim if succeeds { ranks_pairs(ranking, subject) }
 
   count = subject.branches.size
-  PairRanking { scores, proofs } = ranking
+  PairRanking { scores, proofs, .. } = ranking
   if scores.size != count or scores.any(own => own.size != scores[0].size) {
     fail Flaw.uneven_scores
   }
 
-  check_coverage(count, proofs)
-  for first in 0..count {
-    for second in 0..count {
-      invariant every done in 0..second { pair_descends(subject, scores, first, done) }
+  check_coverage(subject, ranking)
+  for at, listed in proofs {
+    invariant every done in 0..at {
+      pair_descends(subject, scores, proofs[done].first, proofs[done].second)
+    }
 
-      check_pair(subject, scores, first, second, proofs[first * count + second].shown)
+    check_pair(subject, scores, listed.first, listed.second, listed.shown)
+  }
+}
+
+spec fn never_follows(first: Branch, second: Branch) -> Bool {
+  every state: State {
+    not (first.can_run(state) and second.can_run(first.after(state)))
+  }
+}
+
+spec fn covers(proofs: [PairProof], subject: Loop, first: Int, second: Int) -> Bool {
+  0 <= first < subject.branches.size
+    and 0 <= second < subject.branches.size
+    and (never_follows(subject.branches[first], subject.branches[second])
+      or any listed in proofs { listed.first == first and listed.second == second })
+}
+
+fn check_coverage(subject: Loop, ranking: PairRanking) {
+  // No pair that can run is left out, whatever the certificate says.
+  claim if succeeds {
+    every first in 0..subject.branches.size {
+      every second in 0..subject.branches.size { covers(ranking.proofs, subject, first, second) }
+    }
+  }
+
+  var next = 0
+  for first, branch in subject.branches {
+    for second, follower in subject.branches {
+      invariant every done in 0..second { covers(ranking.proofs, subject, first, done) }
+
+      if ranking.proofs.get(next) is some(listed)
+          and listed.first == first
+          and listed.second == second {
+        next += 1
+      } else if not (ranking.others_never_run and is_ruled_out(branch, follower)) {
+        fail Flaw.missing_pair(first, second)
+      }
     }
   }
 }
 
-fn check_coverage(count: Size, proofs: [PairProof]) {
-  for at in 0..count * count {
-    (first, second) = (at / count, at % count)
-    if proofs.get(at) is some(listed) and listed.first == first and listed.second == second {
-      continue
-    }
+fn is_ruled_out(first: Branch, second: Branch) -> Bool {
+  claim if result { never_follows(first, second) }
 
-    fail Flaw.missing_pair(first, second)
-  }
+  pair = first.leading_to(second)
+  shown = contradictions.find(pair.guard) else return false
+  check_branch(pair, [], [], shown) catch _ { panic("the checker's own contradiction was wrong") }
+  true
 }
 
 fn check_pair(

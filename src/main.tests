@@ -137,6 +137,13 @@ test "input that can't be read gives no verdict" with scenarios {
 const inward = "variables x\nwhen x > 0: x' = x - 1\nwhen x < 0: x' = x + 1\n"
 const overshoot = "variables x\nwhen x > 0: x' = x - 3\nwhen x < 0: x' = x + 3\n"
 
+const steps = """
+  variables p, i, n
+  when p = 0 and i < n: p' = 1
+  when p = 1: p' = 2
+  when p = 2: p' = 0, i' = i + 1
+  """
+
 const inward_certificate = """
   stops
 
@@ -172,12 +179,6 @@ fn checked(source: Str, certificate: Str) -> CommandResult {
 }
 
 test "check accepts a certificate by pairs, with one score, two or none" with scenarios {
-  steps = """
-    variables p, i, n
-    when p = 0 and i < n: p' = 1
-    when p = 1: p' = 2
-    when p = 2: p' = 0, i' = i + 1
-    """
   certificate = """
     stops
 
@@ -353,5 +354,106 @@ test "unknown names only the branches that are in doubt" with scenarios {
     proved = run_command("prove -", input: source)
     expect proved.exit_code == 3 and not proved.stdout.contains("--effort")
     expect proved.stdout.lines()[2] == "No score was found for branch 3."
+  })
+}
+
+const short_certificate = """
+  stops
+
+  branch 1 has score1 = 2*n - p - 2*i
+  branch 1 has score2 = 0
+  branch 1 has score3 = 0
+  branch 2 has score1 = 2*n - p - 2*i
+  branch 2 has score2 = 1
+  branch 2 has score3 = 1
+  branch 3 has score1 = 2*n - p - 2*i
+  branch 3 has score2 = 1
+  branch 3 has score3 = 0
+
+  branch 1 then 2 lowers score1
+    # c1 = p >= 0
+    # c2 = -p >= 0
+    # c3 = n - i - 1 >= 0
+    # c4 = 0 >= 0
+    # c5 = 0 >= 0
+    drop1 = c2 + 1
+    score1 = c2 + 2*c3 + 2
+
+  branch 2 then 3 lowers score3
+    # c1 = p - 1 >= 0
+    # c2 = 1 - p >= 0
+    # c3 = 0 >= 0
+    # c4 = 0 >= 0
+    drop1 = c2 + 1
+    drop2 = 0
+    drop3 = 1
+    score3 = 1
+
+  branch 3 then 1 lowers score2
+    # c1 = p - 2 >= 0
+    # c2 = 2 - p >= 0
+    # c3 = 0 >= 0
+    # c4 = 0 >= 0
+    # c5 = n - i - 2 >= 0
+    drop1 = c2
+    drop2 = 1
+    score2 = 1
+
+  other pairs never run
+
+  """
+
+const only_the_line = "stops\n\nother pairs never run\n"
+
+test "a certificate that ends with the line may list some pairs, all or none" with scenarios {
+  entry = """
+    branch 2 then 2 never runs
+      # c1 = p - 1 >= 0
+      # c2 = 1 - p >= 0
+      # c3 = 1 >= 0
+      # c4 = -1 >= 0
+      0 = c4 + 1
+    """
+  longer = short_certificate.replace("branch 2 then 3", "{entry}\n\nbranch 2 then 3")
+  with_tool(() => {
+    expect checked(steps, short_certificate) == accepted()
+    expect checked(steps, "{longer}# the end\n") == accepted()
+    expect checked(inward, "{inward_certificate}\n\nother pairs never run") == accepted()
+    expect checked("variables p\nwhen p = 0: p' = 1\n", only_the_line) == accepted()
+  })
+}
+
+test "a short certificate needs its line, and right equations" with scenarios {
+  with_tool(() => {
+    expect checked(steps, short_certificate.replace("\nother pairs never run\n", ""))
+      == rejected("the certificate doesn't cover branch 1 then 1")
+    expect checked(steps, short_certificate.replace("c2 + 1\n  drop2", "c2 + 1 + 5\n  drop2"))
+      == rejected("in branch 2 then 3, the equation for drop1 has sides that aren't equal")
+    expect checked(
+      "variables p when p = 0: p' = 1",
+      "stops branch 1 then 1 never runs 0 = 1 other pairs never run",
+    ) == rejected("in branch 1 then 1, the equation for 0 has sides that aren't equal")
+  })
+}
+
+test "the line doesn't cover a pair that can run" with scenarios {
+  forged = """
+    stops
+    branch 1 has score1 = x
+    branch 2 has score1 = -x
+    branch 1 then 1 lowers score1 drop1 = 3 score1 = c1 + 1
+    branch 2 then 2 lowers score1 drop1 = 3 score1 = c1 + 1
+    other pairs never run
+    """
+  with_tool(() => {
+    expect checked(flip, only_the_line) == rejected("the certificate doesn't cover branch 1 then 1")
+    for text in [forged, forged.replace("drop1 = 3", "drop1 = 4")] {
+      expect checked(overshoot, text) == rejected("the certificate doesn't cover branch 1 then 2")
+    }
+
+    for pair in ["branch 1 then 2", "branch 2 then 3", "branch 3 then 1"] {
+      kept = short_certificate.split_text("\n\n").filter(part => not part.starts_with(pair))
+      expect checked(steps, kept.join("\n\n")) == rejected("the certificate doesn't cover {pair}")
+    }
   })
 }

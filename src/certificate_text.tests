@@ -151,3 +151,12 @@ test "the closing line comes whole, once and last, and only in a certificate by 
   expect complaint(sample_loop, "stops branch 1 never runs 0 = 1 {line}") == "expected `branch`"
   expect complaint(swap_loop, "{sample_cycle} {line}") == "expected `branch`"
 }
+
+test "a certificate with no pair to leave out gets no closing line" {
+  subject = loop_text.parse("variables x when x > 0: x' = x - 1")
+  text = "stops branch 1 has score1 = x branch 1 then 1 lowers score1 drop1 = 1 score1 = c1 + 1"
+  :stops_by_pairs(full) = parse(subject, text) else panic("the certificate is by pairs")
+  var short = copy full
+  short.shorten()
+  expect write(subject, :stops_by_pairs(short)) == write(subject, :stops_by_pairs(full))
+}

@@ -34,6 +34,13 @@ pub data PairRanking {
   others_never_run: Bool = false,
 }
 
+// Leaves out the pairs that never run.
+pub fn PairRanking.shorten(edit self) {
+  count = @proofs.size
+  @proofs.retain(listed => listed.shown.argument is :lowers(_))
+  if @proofs.size < count { @others_never_run = true }
+}
+
 // The position of the branch that's taken, and the values that it leaves in the variables.
 pub data Pass { branch: Size, values: List<Integer> }
 

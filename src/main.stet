@@ -11,6 +11,7 @@ import ./solver
 import ./verdicts { Report }
 
 // Proves that a loop stops, or that it's endless. A file named - is standard input.
+// `prove --short` leaves the pairs of branches that never run out of a certificate.
 // Exit codes: 0 stops, 1 endless, 2 bad input, 3 unknown, 4 certificate rejected.
 type Command =
   | prove(loop_file: cli.FileOrDash, Search)  // search for a certificate, and print it
@@ -18,10 +19,11 @@ type Command =
 
 data Search {
   effort: budgets.Effort = 1,  // search N times as hard for a cycle, and by pairs of branches
+  is_short: Bool,              // print one line in place of the pairs of branches that never run
 }
 
 Command is cli.Cli
-Search is cli.Cli { effort as "--effort N" }
+Search is cli.Cli { effort as "--effort N", is_short as "--short" }
 
 type BadInput { message: Text }
 
@@ -85,7 +87,7 @@ fn run(command: Command) -> Report {
   }
 
   match command {
-    :prove(loop_file, search) => solver.solve(read_loop(loop_file), search.effort)
+    :prove(loop_file, search) => solver.solve(read_loop(loop_file), search.effort, search.is_short)
     :check(loop_file, certificate) => {
       if loop_file.file() is none and certificate.file() is none {
         fail BadInput { message: "only one of the files can be standard input" }

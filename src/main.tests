@@ -457,3 +457,42 @@ test "the line doesn't cover a pair that can run" with scenarios {
     }
   })
 }
+
+test "--short prints one line in place of the pairs that never run" with scenarios {
+  with_tool(() => {
+    for options in ["--short", "--short --effort 2", "--effort 2 --short"] {
+      expect run_command("prove - {options}", input: steps)
+        == CommandResult { stdout: short_certificate }
+    }
+
+    expect run_command("prove --short -", input: "variables x, y when x = 1: x' = 2*y")
+      == CommandResult { stdout: only_the_line }
+  })
+}
+
+test "--short changes nothing in shared scores, a cycle or an unknown" with scenarios {
+  source = "variables x\nwhen x > 0: x' = x - 1\nwhen x > 0 and x < 0: skip\n"
+  stdout = countdown_certificate + """
+
+    branch 2 never runs
+      # c1 = x - 1 >= 0
+      # c2 = -x - 1 >= 0
+      0 = c1 + c2 + 2
+
+    """
+  cycle = "endless\n\nstart x = 1\nbranch 1 gives x = -2\nbranch 2 gives x = 1\n"
+  outward = "variables x when x > 0: x' = x + 1 when x < 0: x' = x - 1"
+  with_tool(() => {
+    expect run_command("prove - --short", input: source) == CommandResult { stdout }
+    expect run_command("prove - --short --effort 2", input: overshoot)
+      == CommandResult { exit_code: 1, stdout: cycle }
+    unknown = run_command("prove -", input: outward)
+    expect unknown.exit_code == 3 and run_command("prove - --short", input: outward) == unknown
+  })
+}
+
+test "the help describes --short" with scenarios {
+  with_tool(() => {
+    expect run_command(each("--help", "prove --help")).stdout.contains("--short")
+  })
+}

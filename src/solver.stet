@@ -9,7 +9,7 @@ import ./rankings
 import ./verdicts { Report, supports }
 import ./walks
 
-pub fn solve(subject: Loop, effort: Effort) -> Report {
+pub fn solve(subject: Loop, effort: Effort, is_short: Bool = false) -> Report {
   claim result.verdict == :unknown
     or supports(certificate_text.parse(subject, result.text), result.verdict, subject)
 
@@ -32,7 +32,11 @@ pub fn solve(subject: Loop, effort: Effort) -> Report {
 
   var budget = Budget.for_pairs(effort)
   match pair_rankings.search(subject, shared, open, edit budget) {
-    :ranked(ranking) => certified(subject, :stops_by_pairs(ranking))
+    :ranked(found) => {
+      var ranking = found
+      if is_short { ranking.shorten() }
+      certified(subject, :stops_by_pairs(ranking))
+    }
     :unranked(doubtful) => unknown(doubtful, longest, is_out_of_budget: false)
     :out_of_budget(doubtful) => unknown(doubtful, longest, is_out_of_budget: true)
   }

@@ -171,9 +171,9 @@ test "a program with scores planted at each point gets a certificate that holds 
 }
 
 test "a variable may share its name with a word of a certificate by pairs" {
-  name = each("branch", "has", "then", "never", "lowers", "score2")
+  name = each("branch", "has", "then", "never", "lowers", "score2", "other", "pairs", "run")
   source = "variables x when x > 0: x' = x - 1 when x < 0: x' = x + 1".replace("x", name)
-  expect solve(loop_text.parse(source), 1).verdict == :stops
+  expect solve(loop_text.parse(source), 1, is_short: each(false, true)).verdict == :stops
 }
 
 test "a loop with a planted cycle gets values that return as printed" (seed: u64) {
@@ -225,4 +225,43 @@ test "whatever is certified of a loop that uses the whole format holds as printe
   var draw = Sampler(seed)
   (width, rule_count) = (draw.between(1, 5), draw.between(1, 3))
   _ = audited_verdict(edit draw, draw.model(width, rule_count))
+}
+
+// What --short should make of a report, worked out from its text alone.
+fn without_impossible_pairs(text: Str) -> Text {
+  kept = text.split_text("\n\n")
+    .filter(part => not (part.contains(" then ") and part.contains(" never runs\n")))
+    .join("\n\n")
+  if kept == text { kept } else { "{kept}\n\nother pairs never run" }
+}
+
+fn expect_shortened(subject: Loop) {
+  full = solve(subject, 1)
+  expect solve(subject, 1, is_short: true)
+    == Report { ..full, text: without_impossible_pairs(full.text) }
+}
+
+test "a short report lacks just the pairs that never run, and has the same verdict" (seed: u64) {
+  set_time_limit(120s)
+  var draw = Sampler(seed)
+  (width, point_count) = (draw.between(1, 2), draw.between(2, 3))
+  expect_shortened(loop_text.parse(planted.ranked_by_pairs(edit draw, width, point_count).source()))
+}
+
+test "a pair is left out even if it takes rounding, or three conditions, to rule it out" {
+  branches = each(
+    "while 0 < x < y when 2*z >= 1: x' = x + 1 when 2*z <= 1: x' = x - 1",
+    "when 0 < y < x: x' = x - 1 when x < 0: x' = x + 1",
+  )
+  subject = loop_text.parse("variables x, y, z {branches}")
+  expect solve(subject, 1).text.contains("branch 1 then 2 never runs")
+  expect_shortened(subject)
+}
+
+test "the closing line alone passes only if no pass can follow another" (model: Model) {
+  if verdicts.judge(model.parsed(), "stops other pairs never run").verdict == :rejected { return }
+  for at in 0..121 {
+    expect model.successors((at / 11 - 5, at % 11 - 5))
+      .all(next => model.successors(next).is_empty())
+  }
 }

@@ -491,6 +491,15 @@ test "--short changes nothing in shared scores, a cycle or an unknown" with scen
   })
 }
 
+test "--short prints no closing line if every pair can run" with scenarios {
+  source = "variables x, y when y >= -1 and x + 3*y > -2: x' = 1, y' = -3*x"
+  with_tool(() => {
+    full = run_command("prove -", input: source)
+    expect full.stdout.contains("branch 1 then 1 lowers")
+    expect run_command("prove - --short", input: source) == full
+  })
+}
+
 test "the help describes --short" with scenarios {
   with_tool(() => {
     expect run_command(each("--help", "prove --help")).stdout.contains("--short")

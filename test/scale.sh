@@ -48,10 +48,11 @@ for condition in 'x + &*y > -&*&' 'x > -&' '2*x + 2*&*y > -2*&*&' '2*y = 2*& + 1
   } | expect_stops "a long guard of $condition"
 done
 
-# The same, for a loop that gets `unknown`. The second argument is a line of that report.
+# The same, for a loop that gets `unknown`. The second argument is a line of that report, and a
+# third is an option.
 expect_unknown() {
   code=0
-  timeout 30 "$PROGRAM" prove - > report || code=$?
+  timeout 30 "$PROGRAM" prove - ${3:-} > report || code=$?
   [ "$code" = 3 ] && grep -qxF -- "$2" report \
     || { echo "$1: expected exit code 3 and '$2', but got $code: $(head -n 6 report)"; exit 1; }
 }
@@ -68,6 +69,19 @@ chain 100 'i < n' | expect_stops 'a chain of 100'
 chain 700 'i < n' | expect_unknown 'a chain of 700' "$ran_out"
 chain 700 'i < n' | expect_stops 'a chain of 700, with more effort' --effort 2
 chain 3000 'i < n' | expect_unknown 'a chain of 3,000' "$ran_out"
+
+# With --short, a chain keeps one entry for each point, whether it sets its counter or adds to it.
+expect_entries() {
+  expect_stops "$1" --short
+  [ "$(grep -c ' then ' certificate)" = "$2" ] \
+    && [ "$(tail -n 1 certificate)" = 'other pairs never run' ] \
+    || { echo "$1: expected $2 entries, and the closing line"; exit 1; }
+}
+
+chain 98 'i < n' | expect_entries 'a short chain of 100' 100
+chain 98 'i < n' | sed "s/p' = [0-9]* + 1/p' = p + 1/" | expect_entries 'one that adds to p' 100
+chain 598 'i < n' | expect_entries 'a short chain of 600' 600
+chain 700 'i < n' | expect_unknown 'a short chain of 700' "$ran_out" --short
 
 chain 100 'i > n and x + y > 0 and x >= y' \
   | expect_unknown 'a chain with no bound' "No score was found for branches $(seq -s ', ' 102)."

@@ -134,6 +134,43 @@ speaks of the values before that pass.
 Measure each state of a run by the scores of the branch that's taken from it. Every pass but the
 last lowers one of them, from at least 0, and raises no earlier one. So the run has to end.
 
+## A short certificate
+
+In a long program, nearly every pair never runs. `prove FILE --short` prints one closing line in
+place of all those entries. For examples/inward.loop, that gives:
+
+    stops
+
+    branch 1 has score1 = x
+    branch 2 has score1 = -x
+
+    branch 1 then 1 lowers score1
+      # c1 = x - 1 >= 0
+      # c2 = x - 2 >= 0
+      drop1 = 1
+      score1 = c1 + 1
+
+    branch 2 then 2 lowers score1
+      # c1 = -x - 1 >= 0
+      # c2 = -x - 2 >= 0
+      drop1 = 1
+      score1 = c1 + 1
+
+    other pairs never run
+
+The line is printed only if a pair was left out. `--short` changes nothing else in any report, and
+never a verdict or an exit code. It can be given with `--effort`.
+
+`check` needs no option for this. The pairs that are listed come in order, once each. They may be
+all of the pairs or none, and may include `never runs` entries. Only comments and blank space may
+follow the line, and only a certificate by pairs may have it.
+
+The checker doesn't take the line on trust. For each pair that's left out, it rounds each condition
+by itself, eliminates variables until it has a contradiction, and multiplies that out like any
+other. It does so without the solver (src/contradictions.stet). If there's no such contradiction,
+the answer is `rejected: the certificate doesn't cover branch A then B`. So a pair that takes further
+`let` lines to rule out has to be listed.
+
 ## When the answer is unknown
 
 Some loops stop but have no list of linear scores, such as examples/thrown.loop. Some have scores
@@ -159,10 +196,15 @@ the square of the number of variables, to about 400 MB for 1,000. If every branc
 score, the time and the certificate grow with the square of their number, to about 18 seconds and
 18 MB for 1,600.
 
-A certificate by pairs always grows with the square of the number of branches. A chain of 100
+A full certificate by pairs grows with the square of the number of branches. A chain of 100
 program points takes under a second and prints 1 MB. One of 600 takes a few seconds and 400 MB of
 memory, and prints 45 MB, which is about as far as the default budget goes. Spending all of it has
 taken up to 5 seconds.
+
+With `--short`, those chains print 25 KB and 160 KB, and take no longer to prove or to check. The
+budget goes no further, and `check` still visits every pair. Where guards are long, working out the
+contradictions is slower than reading them: 2 seconds in place of 0.5, for 100 points that each add
+to the counter under 30 `while` conditions.
 
 ## What's proved, and what's tested
 
@@ -174,7 +216,8 @@ taken up to 5 seconds.
   state that its guard allows, a score falls from at least 0 and no earlier one rises
   (src/checker.stet). Such a loop has no infinite run (src/termination.stet).
 - If it accepts one by pairs, the same holds from each branch's scores to those of every branch that
-  can follow it, whatever the certificate calls impossible. Such a loop has no infinite run either.
+  can follow it, whatever the certificate calls impossible or leaves out. Such a loop has no
+  infinite run either. A pair that's left out of an accepted certificate really never runs.
 - If it accepts an `endless` certificate, the values that it read follow one another by real passes
   and end where they began, so the loop can go on forever.
 - Neither command gives `stops` or `endless` without such a certificate for the loop that it read.
@@ -202,6 +245,11 @@ aren't trusted, and if one proposed a wrong certificate, the program would panic
   budget ran out. The tests plant scores at each point of generated programs, and compare with every
   small score. test/scale.sh tries chains of 100 to 3,000 program points.
 - That a certificate by pairs is rejected if it's out of order, or mixed with the other form.
+- That `--short` leaves out just the pairs that never run, and changes no verdict. That needs the
+  checker to rule out every pair that the solver does, and the tests compare the two on generated
+  conditions (src/contradictions.tests).
+- That `other pairs never run` is rejected anywhere but at the end of a certificate by pairs, and
+  that no pair may be left out without it.
 - That 2,000 simple branches in various orders, or a guard of 2,000 conditions, get a verdict in
   good time (test/scale.sh).
 - That `unknown` doesn't count a length of cycle that the search gave up on.

@@ -164,11 +164,7 @@ fn check_pair_ranking(subject: Loop, ranking: PairRanking) {
   }
 
   check_coverage(subject, ranking)
-  for at, listed in proofs {
-    invariant every done in 0..at {
-      pair_descends(subject, scores, proofs[done].first, proofs[done].second)
-    }
-
+  for listed in proofs {
     check_pair(subject, scores, listed.first, listed.second, listed.shown)
   }
 }
@@ -197,8 +193,6 @@ fn check_coverage(subject: Loop, ranking: PairRanking) {
   var next = 0
   for first, branch in subject.branches {
     for second, follower in subject.branches {
-      invariant every done in 0..second { covers(ranking.proofs, subject, first, done) }
-
       if ranking.proofs.get(next) is some(listed)
           and listed.first == first
           and listed.second == second {

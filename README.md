@@ -209,27 +209,36 @@ to the counter under 30 `while` conditions.
 ## What's proved, and what's tested
 
 **Proved,** for numbers of any size, in every run that doesn't panic:
-- A loop that's accepted is the one that its text describes. The whole text follows the format, and
-  in every state, each branch can run just when its text says, and gives the values that its text
-  says. src/grammar.stet defines that meaning, from the bytes up, and is the part to read and trust.
-- If the checker accepts a `stops` certificate with shared scores, then in every branch, from every
-  state that its guard allows, a score falls from at least 0 and no earlier one rises
-  (src/checker.stet). Such a loop has no infinite run (src/termination.stet).
-- If it accepts one by pairs, the same holds from each branch's scores to those of every branch that
-  can follow it, whatever the certificate calls impossible or leaves out. Such a loop has no
-  infinite run either. A pair that's left out of an accepted certificate really never runs.
-- If it accepts an `endless` certificate, the values that it read follow one another by real passes
-  and end where they began, so the loop can go on forever.
-- Neither command gives `stops` or `endless` without such a certificate for the loop that it read.
-  Standard output is just the report, and the exit code is that verdict's (src/main.stet).
-- The loop comes from all the bytes that were read from the file named for it, but for a byte-order
-  mark. So does the certificate that `check` judges, and its report begins with its verdict.
+- The loop that's judged is the one that you wrote. All of its text follows the format, and each
+  branch runs just when the text says, and gives the values that it says. src/grammar.stet defines
+  what the text means, and is the part to read and trust.
+- If the checker accepts a `stops` certificate, the loop stops, from any whole numbers and whichever
+  branches it takes (src/termination.stet). With shared scores, every pass lowers a score from at
+  least 0, and raises no earlier one. By pairs, so does every pass that another can follow, whatever
+  the certificate calls impossible or leaves out (src/checker.stet).
+- If it accepts an `endless` certificate, the values follow one another by real passes and end where
+  they began, so the loop can go on forever.
+- Neither command gives `stops` or `endless` without such a certificate for your loop. Standard
+  output is just the report, and the exit code is that verdict's (src/main.stet).
+- The loop's reader gets every byte read from the file that you name, but for a byte-order mark. So
+  does the certificate's reader in `check`, whose report begins with its verdict.
 
-**Checked on every run:** `prove` writes its certificate, reads that text back, and has the checker
-judge it. It's proved that the solver gives no verdict but `unknown` without that. The searches
-aren't trusted, and if one proposed a wrong certificate, the program would panic and print no verdict.
+These rules are about a certificate as the program read it, and reading one is only tested. A slip
+there, or in checking a cycle's branch numbers, could let a miswritten certificate pass. It couldn't
+make the verdict false.
+
+**Checked on every run:**
+- `prove` writes its certificate, reads that text back, and has the checker judge it. It's proved
+  that `prove` gives no verdict but `unknown` without that.
+- A pair that a short certificate leaves out really never runs. The checker works out a
+  contradiction for it, and verifies that like any other.
+
+The searches behind those two aren't trusted. If one proposed something wrong, the program would
+panic and print no verdict.
 
 **Only tested:**
+- That a certificate is read as it's written, and that each pass of a cycle takes the branch that it
+  names.
 - That a valid loop isn't refused. The tests write generated loops in every form and layout that
   the format has, and compare what's read with a plain model (src/models.tests).
 - That a comment can't hide a branch behind a lone CR, or another line break that NOTES.md lists.

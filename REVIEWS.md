@@ -50,3 +50,54 @@ ring. One token then goes round in 60 passes. With four runs at once, `endless` 
   folder, full and closed output, bad options, bad UTF-8, NUL, and odd but allowed expressions.
 - About 90 larger loops: nests 40 deep, programs of 100 points, long `while` lines, dense updates in up
   to 30 variables, and chains, swaps and rotations of up to 300.
+
+## 2027-01-08, a second review, at 264c7db
+One more bug about time. No wrong verdict and no panic was seen.
+
+### Bug: a loop that needs a long list of scores takes minutes
+An odometer adds 1 to a number of n digits, with a branch for each length of carry. Unlike the loop
+above, it has no `while` line, and it gets a score for each branch. This prints it, in 18 KB:
+
+    n = 40
+    print("variables", ", ".join(f"x{i}" for i in range(n)))
+    for i in range(n):
+        guard = [f"x{j} = 9" for j in range(i)] + [f"x{i} < 9"]
+        update = [f"x{j}' = 0" for j in range(i)] + [f"x{i}' = x{i} + 1"]
+        print("when", " and ".join(guard) + ":", ", ".join(update))
+
+**The right answer** is `stops`, in seconds. The scores are `8 - x39`, `8 - x38` and so on, and
+`check` verifies them in under 0.1 s. README.md says that if every branch gets its own score, the time
+grows with the square of their number, to about 18 s for 1,600.
+
+**What `prove` did:** it printed that certificate after 419 s, on an idle machine. For n = 32 it took
+100 s. With the branches in reverse order, those took 58 s and 21 s.
+
+- A 64-bit counter, whose guards are `x{j} = 1` and `x{i} = 0`, had printed nothing and had taken
+  2.3 GB when it was stopped at 480 s, with up to four runs at once.
+- 500 separate counters, each with just `when x{i} > 0: x{i}' = x{i} - 1`, took 126 s on an idle
+  machine. `check` took 0.2 s.
+
+### For the owner to decide
+- `--effort` costs memory, and neither README.md nor `--help` says so. `when x > 0: x' = x + 1` took
+  140 MB at `--effort 10`, 1.3 GB at 100 and 3.9 GB at 300. At that rate 1,000 would take 13 GB, and
+  the option allows 1,000,000,000.
+- `--x` is read as `-(-x)`, without a warning. So `when x > 0: x' = --x`, copied from C, gets `endless`.
+  Likewise `010` is ten, and `x > 0 == y > 0` is a chain that never holds, so its loop gets `stops`.
+- Writing the same loop another way can turn `endless` into `unknown`. That happened to 7 of the loops
+  that were rewritten below. README.md says that cycles can be missed, but not that the wording matters.
+
+### What was tried
+- About 7,300 random loops, each also written in two other ways: shuffled, with a repeated condition
+  and an unused variable, and with a change of variables. None gained or lost `stops`, and `unknown`
+  named the same branches unless a budget ran out.
+- 64,800 edits of real certificates in every form, with words, numbers, lines and entries changed,
+  moved, repeated or dropped. `check` gave the same exit code as a reader and checker written apart
+  from the program, which accepted 11,892 of them.
+- 2,189 endless loops at `--effort` 2, 5 and 20. More effort never lost a cycle.
+- 600 generated programs of nested counting loops and `if`s, with a program counter, a third of them
+  with 32-bit bounds on the other variables. Each got `stops` within 10 s.
+- 1,689 random loops in up to 6 variables, with coefficients up to 10^9. The slowest took 17 s.
+- About 110 larger loops, such as sorting, gcd, Petri nets, state tables, random-number generators,
+  1,000 unused variables, and guards of 2,000 conditions with cycles or pairs.
+- Links, including broken and circular ones, odd file names, a loop given twice, closed input, and
+  the program piped into itself.

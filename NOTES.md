@@ -1,11 +1,7 @@
 # Notes
 
 ## Open questions
-- The ticket for `--short` doesn't say what `check` does when `other pairs never run` is false. Rules
-  1, 2 and 8 forbid trusting the line, so the checker works out a contradiction for each pair that's
-  left out, and rejects the certificate if it finds none. For rule 5, it does that by elimination of
-  its own, and calls none of the solver's searches. Is that much work in the checker acceptable? If
-  not, `--short` would have to keep the `never runs` entries that aren't plain at a glance.
+None.
 
 ## Rules that must always hold
 1. If I'm told that my loop stops, it does: from any whole numbers, whichever branches it takes.
@@ -17,7 +13,8 @@
 6. No number is ever rounded off or overflows, however large it is.
 7. The loop that's judged is the loop that I wrote. What can't be read exactly is refused.
 8. No pair of branches counts as impossible on the solver's word. The checker verifies a
-   contradiction for it, from the loop itself.
+   contradiction for it, from the loop itself. It may work one out, so long as it multiplies that
+   out and uses none of the solver.
 9. A certificate that was once accepted still is.
 
 ## Other rules

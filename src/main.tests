@@ -505,3 +505,37 @@ test "the help describes --short" with scenarios {
     expect run_command(each("--help", "prove --help")).stdout.contains("--short")
   })
 }
+
+fn expect_refused_by_both(source: Str, reason: Str) {
+  expect checked(source, countdown_certificate) == refused("a.loop:{reason}")
+  expect run_command("prove a.loop") == refused("a.loop:{reason}")
+}
+
+test "a loop that means something else in C is refused" with scenarios {
+  (body, reason) = each(
+    (
+      "when x > 0 == y > 0: skip",
+      "2:12: `==` can't be in a chain: write `=`, or join the comparisons with `and`",
+    ),
+    (
+      "when x > 0: x' = --x",
+      "2:18: in place of `--`, write x - 1 to count down, or -(-x) to negate twice",
+    ),
+    (
+      "while x < 010\nwhen x > 0: x' = x - 1",
+      "2:11: write this number in decimal, without a leading 0",
+    ),
+  )
+  with_tool(() => expect_refused_by_both("variables x, y\n{body}\n", reason))
+}
+
+test "comments, certificates and look-alikes may still have those forms" with scenarios {
+  source = "# --x,\t010 and x > 0 == y > 0 aren't read here: café\r\nvariables x01, j, p\r\n"
+    + "when 0 <= x01 = j < 100 and p == 0: x01' = x01 - -1, j' = -(-j) + 1\r\n"
+  lowered = "branch 1 lowers score1\n  drop1 = 1\n  score1 ="
+  by_hand = "stops # \u{1b}[1mby hand\n\nscore1 = --x + 010\n\n{lowered} c1 + 11\n"
+  with_tool(() => {
+    expect checked(source, "stops\n\nscore1 = 99 - j\n\n{lowered} c4\n") == accepted()
+    expect checked(countdown, by_hand) == accepted()
+  })
+}

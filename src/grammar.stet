@@ -143,19 +143,29 @@ pub spec fn clause(text: [u8], names: [Text], state: State) -> Truth? {
 }
 
 // chain = sum sign sum { sign sum }
+//
+// "==" has to be its chain's only sign, since C would compare the truth of another with it.
 pub spec fn chain(text: [u8], names: [Text], state: State) -> Truth? {
   left = try sum(text, names, state)
   if first_sign(left.rest) is none { return none }
-  more_links(true, left, names, state)
+  more_links(true, left, names, state, is_first: true)
 }
 
-pub spec fn more_links(so_far: Bool, left: Amount, names: [Text], state: State) -> Truth? {
+pub spec fn more_links(
+  so_far: Bool,
+  left: Amount,
+  names: [Text],
+  state: State,
+  is_first: Bool,
+) -> Truth? {
   decreases left.rest.size
   claim if result is some(truth) { truth.rest.size <= left.rest.size }
 
   sign = first_sign(left.rest) else return Truth { holds: so_far, rest: left.rest }
   right = try sum(past(left.rest, sign), names, state)
-  more_links(so_far and is_related(left.value, sign, right.value), right, names, state)
+  if sign == "==" and not (is_first and first_sign(right.rest) is none) { return none }
+  holds = so_far and is_related(left.value, sign, right.value)
+  more_links(holds, right, names, state, is_first: false)
 }
 
 pub spec fn first_sign(text: [u8]) -> [u8]? {
@@ -281,13 +291,35 @@ pub spec fn moves_of(parsed: [Branch], state: State) -> [Move] {
   parsed.map(each => move_of(each, state))
 }
 
+// A `#` comes before this position, on its line.
+pub spec fn is_in_comment(whole_text: [u8], at: Int) -> Bool {
+  decreases at
+
+  0 < at <= whole_text.size
+    and whole_text[at - 1] != '\n'
+    and (whole_text[at - 1] == '#' or is_in_comment(whole_text, at - 1))
+}
+
+// What starts here means something else in C, where `--` counts down and 010 is eight. The 0 in x01
+// or 1.05 doesn't start a number.
+pub spec fn misleads_at(whole_text: [u8], at: Int) -> Bool {
+  not is_in_comment(whole_text, at) and match (whole_text.get(at), whole_text.get(at + 1)) {
+    (some('-'), some('-')) => true
+    (some('0'), some('0'..='9')) =>
+      not (whole_text.get(at - 1) is some(before) and (word_bytes.has(before) or before == '.'))
+    else => false
+  }
+}
+
 // loop = "variables" declaration body
 //
 // The whole text follows the format, and the loop has its variables and branches, in their order.
 // In every state, each branch can run just when the text says, and leads where the text says.
+// Nothing in the text misleads.
 pub spec fn describes(whole_text: [u8], subject: Loop) -> Bool {
   text = from_token(whole_text)
   first_word(text) == "variables"
+    and (every at in 0..whole_text.size { not misleads_at(whole_text, at) })
     and declaration([], past(text, "variables")) is some(declared)
     and declared.names == subject.variables.map(name => name.bytes)
     and every state: State {

@@ -140,6 +140,7 @@ fn read_chain(edit input: Scanner, variables: [Text]) -> List<Linear> {
             syntax.amount(left, input, state),
             variables,
             state,
+            is_first: conditions.is_empty(),
           )
         }
     }

@@ -33,13 +33,22 @@ running out of memory, and 141 is a closed pipe.
 Each `when` is a branch. A pass takes any one branch whose guard holds, and the loop stops when none
 does. The `while` line is optional, and adds its conditions to every guard.
 
-- A guard is `true`, or comparisons joined by `and`. They use `<`, `<=`, `=` (or `==`), `>=` and `>`,
-  and may be chained, as in `0 <= i < n`. For "or" and "not equal", write a branch for each case.
+- A guard is `true`, or comparisons joined by `and`. They use `<`, `<=`, `=`, `>=` and `>`, and may
+  be chained, as in `0 <= i < n`. Outside a chain, `==` means `=`. For "or" and "not equal", write a
+  branch for each case.
 - A branch's updates happen at once, so `x' = y, y' = x` is a swap. Other variables keep their
   values, and `skip` changes nothing.
 - Expressions are linear. They have whole numbers of any size, `+`, `-`, `*` and parentheses.
 - `#` starts a comment, and line breaks mean nothing else. A comment's line ends with LF or CR LF.
   The same goes for certificates.
+
+Both commands refuse a loop that has one of these outside its comments, since C reads it otherwise:
+
+| Refused | Write instead |
+|-|-|
+| `==` in a chain, as in `x > 0 == y > 0` | `=` if you mean a chain, or comparisons joined by `and` |
+| Two minus signs that touch, as in `--x` | `x - 1` to count down, or else `-(-x)` or `x - -1` |
+| A number with a leading 0, as in `010` | `8` or `10`, whichever you mean |
 
 ## Reading a certificate
 

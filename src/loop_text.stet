@@ -24,6 +24,7 @@ pub fn parse(text: Str) -> Loop {
   claim if succeeds { grammar.describes(text, result) }
 
   var input = tokens.scanner(text)
+  tokens.refuse_misleading(text)
   variables = read_variables(edit input)
   spec body = unread(input)
   shared_guard = if eat_keyword(edit input, "while") {
@@ -145,7 +146,16 @@ fn read_chain(edit input: Scanner, variables: [Text]) -> List<Linear> {
         }
     }
 
+    sign_end = input.offset()
     right = read_expression(edit input, variables)
+    is_chain = next_byte(edit input) is some('<' | '=' | '>') or not conditions.is_empty()
+    if is_chain and comparison == :doubled_equal {
+      fail input.error_at(
+        sign_end - comparison.symbol.size,
+        "`==` can't be in a chain: write `=`, or join the comparisons with `and`",
+      )
+    }
+
     conditions.append(conditions_for(left, comparison, right))
     left = right
   }

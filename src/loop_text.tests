@@ -59,6 +59,19 @@ test "a comment can't hide a branch behind an unusual line break" {
 expect with_x_and_y("when x >= 0: skip\rwhen y >= 0: skip # last\r") == "x -> x, y; y -> x, y"
 expect with_x_and_y("# naïve … \r\r\nwhen true: skip #") == " -> x, y"
 
+test "`==` is refused at any place in a chain, whatever the other signs are" {
+  sign = each(models.Sign.all.filter(other => other != :doubled_equal)).symbol
+  (before, after) = each(("x", "y {sign} 0"), ("x {sign} 0", "y"), ("x {sign} 0", "y == 1"))
+  expect with_x_and_y("{each("while", "when")}\n{before} == # here\n{after}")
+    .starts_with("3:{before.size + 2}: `==` can't be in a chain")
+}
+
+expect with_x_and_y("when true: x' = x--").starts_with("2:18: in place of `--`")
+expect with_x_and_y("when x--1 > 0: skip").starts_with("2:7: in place of `--`")
+expect with_x_and_y("# 00\nwhen x > -00: skip").starts_with("3:11: write this number in decimal")
+expect with_x_and_y("when x > 1.05: skip") == "2:11: numbers must be whole"
+expect with_x_and_y("when x >= 1007: x' = - -x, y' = 0 -#\n-1") == "x - 1007 -> x, 1"
+
 test "a loop is read as it was written" (seed: u64) {
   var draw = Sampler(seed)
   (width, rule_count) = (draw.between(1, 6), draw.between(1, 5))

@@ -103,19 +103,21 @@ fn Sampler.guard(edit self, width: Size) -> List<Clause> {
 fn Sampler.clause(edit self, width: Size) -> Clause {
   count = @one_of([0, 1, 1, 1, 2, 2, 4])
   if count == 0 { return Clause { sides: [], signs: [] } }
+  signs = Sign.all.filter(sign => count == 1 or sign != :doubled_equal)
   Clause {
     sides: List.filled_by(count + 1, _ => @formula(width, 2)),
-    signs: List.filled_by(count, _ => @one_of(Sign.all)),
+    signs: List.filled_by(count, _ => @one_of(signs)),
   }
 }
 
 // Replaces each space with blanks, line ends or comments, or with nothing unless it parts two
-// words.
-pub fn Sampler.layout(edit self, source: Str) -> Text {
+// words. Only in a certificate may two minus signs touch.
+pub fn Sampler.layout(edit self, source: Str, is_certificate: Bool = false) -> Text {
   var text = "", follows_word = false
   for token in source.words() {
     is_word = token[0].is_letter() or token[0].is_digit() or token[0] == '_'
-    if (follows_word and is_word) or @one_in(2) { text.add(@one_of(gaps)) }
+    is_second_minus = token == "-" and text.ends_with("-") and not is_certificate
+    if (follows_word and is_word) or is_second_minus or @one_in(2) { text.add(@one_of(gaps)) }
     text.add(token)
     follows_word = is_word
   }

@@ -46,7 +46,7 @@ test "an expression is read as the formula that was written" (seed: u64) {
   var draw = Sampler(seed)
   variables = draw.names(draw.between(1, 6))
   formula = draw.formula(variables.size, 6)
-  expression = parsed(draw.layout(formula.source(variables)), variables)
+  expression = parsed(draw.layout(formula.source(variables), is_certificate: true), variables)
   rewritten = parsed(expression_text(expression, variables), variables)
   for point in models.basis_points(variables.size) {
     expect expression.evaluate(point) == formula.at(point)
@@ -59,7 +59,7 @@ test "a product is refused exactly when both of its sides vary" (seed: u64) {
   sides = [draw.formula(names.size, 3), draw.formula(names.size, 3)]
   points = models.basis_points(names.size)
   both_vary = sides.all(side => points.any(point => side.at(point) != side.at(points[0])))
-  text = draw.layout(models.Formula.product(sides[0], sides[1]).source(names))
+  text = draw.layout(models.Formula.product(sides[0], sides[1]).source(names), is_certificate: true)
   if both_vary {
     expect simplified(text) == "a product of variables isn't linear"
   } else {

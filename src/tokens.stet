@@ -33,6 +33,36 @@ fn check_comments(text: Str) {
   }
 }
 
+// Refuses what a person could take for another loop than the one that's read. A certificate may
+// have these forms, since the checker verifies it however it's read.
+pub fn refuse_misleading(text: Str) {
+  claim fails == any at in 0..text.size { grammar.misleads_at(text, at) }
+
+  input = scan.new(text)
+  var is_comment = false, follows_word = false
+  for at, byte in text.bytes {
+    invariant is_comment == grammar.is_in_comment(text, at)
+    invariant follows_word == (at > 0 and (name_bytes.has(text[at - 1]) or text[at - 1] == '.'))
+    invariant every done in 0..at { not grammar.misleads_at(text, done) }
+
+    next = text.get(at + 1)
+    if is_comment {
+      is_comment = byte != '\n'
+    } else if byte == '-' and next == '-' {
+      fail input.error_at(
+        at,
+        "in place of `--`, write x - 1 to count down, or -(-x) to negate twice",
+      )
+    } else if byte == '0' and next is some('0'..='9') and not follows_word {
+      fail input.error_at(at, "write this number in decimal, without a leading 0")
+    } else {
+      is_comment = byte == '#'
+    }
+
+    follows_word = name_bytes.has(byte) or byte == '.'
+  }
+}
+
 // Moves to the next token, and returns its first byte.
 pub fn next_byte(edit input: Scanner) -> u8? {
   claim input.rest == unread(old input) and unread(input) == unread(old input)

@@ -529,6 +529,16 @@ test "a loop that means something else in C is refused" with scenarios {
   with_tool(() => expect_refused_by_both("variables x, y\n{body}\n", reason))
 }
 
+test "a comment can't hide a branch behind a terminal's control code" with scenarios {
+  (comment, place, code) = each((" # note\u{1b}E", "2:30", "001B"), ("\n#\u{8}", "3:2", "0008"))
+  with_tool(
+    () => expect_refused_by_both(
+      "variables x\nwhen x > 0: x' = x - 1{comment}when x > 0: skip\n",
+      "{place}: a comment can't hold the control character U+{code}: remove it, or write a space",
+    )
+  )
+}
+
 test "comments, certificates and look-alikes may still have those forms" with scenarios {
   source = "# --x,\t010 and x > 0 == y > 0 aren't read here: café\r\nvariables x01, j, p\r\n"
     + "when 0 <= x01 = j < 100 and p == 0: x01' = x01 - -1, j' = -(-j) + 1\r\n"

@@ -300,10 +300,27 @@ pub spec fn is_in_comment(whole_text: [u8], at: Int) -> Bool {
     and (whole_text[at - 1] == '#' or is_in_comment(whole_text, at - 1))
 }
 
-// What starts here means something else in C, where `--` counts down and 010 is eight. The 0 in x01
-// or 1.05 doesn't start a number.
+// What starts here could make a person see another loop than the one that the grammar gives.
 pub spec fn misleads_at(whole_text: [u8], at: Int) -> Bool {
-  not is_in_comment(whole_text, at) and match (whole_text.get(at), whole_text.get(at + 1)) {
+  if is_in_comment(whole_text, at) {
+    is_control_at(whole_text, at)
+  } else {
+    differs_in_c_at(whole_text, at)
+  }
+}
+
+// U+0000 to U+001F, or U+007F to U+009F, but for a tab or a line break. A terminal may act on it.
+spec fn is_control_at(whole_text: [u8], at: Int) -> Bool {
+  match (whole_text.get(at), whole_text.get(at + 1)) {
+    (some('\t'..='\r'), _) | (some(0xc2), some(0x85)) => false
+    (some(0x00..=0x1f | 0x7f), _) | (some(0xc2), some(0x80..=0x9f)) => true
+    else => false
+  }
+}
+
+// In C, `--` counts down and 010 is eight. The 0 in x01 or 1.05 doesn't start a number.
+spec fn differs_in_c_at(whole_text: [u8], at: Int) -> Bool {
+  match (whole_text.get(at), whole_text.get(at + 1)) {
     (some('-'), some('-')) => true
     (some('0'), some('0'..='9')) =>
       not (whole_text.get(at - 1) is some(before) and (word_bytes.has(before) or before == '.'))

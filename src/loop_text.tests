@@ -55,6 +55,16 @@ test "a comment can't hide a branch behind an unusual line break" {
     == "3:30: a comment's line must end with LF or CR LF"
 }
 
+test "a comment may end with any character but a control code that isn't a tab or a line break" {
+  code = each(0..0x180)
+  character = try Char.of(u32(code))
+  is_refused = code is 0..=8 | 0x0e..=0x1f | 0x7f..=0x84 | 0x86..=0x9f
+  for ending in ["", "\r\n"] {
+    expect with_x_and_y("when true: skip # é{character}{ending}")
+      .starts_with(if is_refused { "2:20: a comment can't hold" } else { " -> x, y" })
+  }
+}
+
 // These hide nothing.
 expect with_x_and_y("when x >= 0: skip\rwhen y >= 0: skip # last\r") == "x -> x, y; y -> x, y"
 expect with_x_and_y("# naïve … \r\r\nwhen true: skip #") == " -> x, y"

@@ -15,7 +15,10 @@ None.
 8. No pair of branches counts as impossible on the solver's word. The checker verifies a
    contradiction for it, from the loop itself. It may work one out, so long as it multiplies that
    out and uses none of the solver.
-9. A certificate that was once accepted still is.
+9. A certificate that was once accepted still is, unless rule 10 refuses its loop.
+10. A loop file gets no verdict if it has `==` in a chain, `--` or a number with a leading 0 outside
+    its comments, or a control character other than a tab or a line break in one.
+11. Any other loop that once got `stops` or `endless` still does, at the same effort.
 
 ## Other rules
 - A repeating state may be one that the surrounding program never reaches.
@@ -24,7 +27,7 @@ None.
   `variables`, `while`, `when`, `and`, `or`, `true` or `skip`.
 - A comment ends at LF or CR LF. One that goes on past another kind of line break (a lone CR, VT,
   FF, U+0085, U+2028 or U+2029) is refused, since it could hide a branch that an editor shows.
-  It may hold any other control character.
+  A certificate's comment may hold any other control character.
 - A loop needs at least one variable and one branch.
 - A `stops` certificate with shared scores lists every branch once, in the loop's order. A cycle
   lists every variable in the order declared.

@@ -50,6 +50,10 @@ Both commands refuse a loop that has one of these outside its comments, since C 
 | Two minus signs that touch, as in `--x` | `x - 1` to count down, or else `-(-x)` or `x - -1` |
 | A number with a leading 0, as in `010` | `8` or `10`, whichever you mean |
 
+They also refuse a loop whose comment has a control character (U+0000 to U+001F, or U+007F to
+U+009F) other than a tab or a line break, since a terminal could then show a branch that isn't read.
+None of these refusals applies to a certificate.
+
 ## Reading a certificate
 
 For that loop, `prove` prints:
@@ -221,6 +225,8 @@ to the counter under 30 `while` conditions.
 - The loop that's judged is the one that you wrote. All of its text follows the format, and each
   branch runs just when the text says, and gives the values that it says. src/grammar.stet defines
   what the text means, and is the part to read and trust.
+- A loop gets no verdict if it has `==` in a chain, `--` or a leading 0, or if a comment has a control
+  character other than a tab or a line break.
 - If the checker accepts a `stops` certificate, the loop stops, from any whole numbers and whichever
   branches it takes (src/termination.stet). With shared scores, every pass lowers a score from at
   least 0, and raises no earlier one. By pairs, so does every pass that another can follow, whatever

@@ -47,6 +47,14 @@ pub fn refuse_misleading(text: Str) {
 
     next = text.get(at + 1)
     if is_comment {
+      if control_code(byte, next) is some(code) {
+        name = "U+{Int(code).hex(4).upper_ascii()}"
+        fail input.error_at(
+          at,
+          "a comment can't hold the control character {name}: remove it, or write a space",
+        )
+      }
+
       is_comment = byte != '\n'
     } else if byte == '-' and next == '-' {
       fail input.error_at(
@@ -61,6 +69,12 @@ pub fn refuse_misleading(text: Str) {
 
     follows_word = name_bytes.has(byte) or byte == '.'
   }
+}
+
+// The control character that starts with these bytes of UTF-8, unless it's a tab or a line break.
+fn control_code(byte: u8, next: u8?) -> u8? {
+  if byte is 0x00..=0x08 | 0x0e..=0x1f | 0x7f { return byte }
+  if byte == 0xc2 and next is some(0x80..=0x84 | 0x86..=0x9f) { next } else { none }
 }
 
 // Moves to the next token, and returns its first byte.

@@ -30,3 +30,35 @@ for order in cat tac; do
   tokens 100 99 $order | expect_verdict "a line of 100, by $order" stops 60
   if grep '^score2' certificate; then exit 1; fi
 done
+
+# Runs the awk program $2, which draws a loop from the seed $1. The branches come out shuffled.
+drawn() {
+  awk -v seed="$1" -v becomes="' = " '
+    function draw(count) { seed = (seed * 16807 + 11) % 2147483647; return int(seed / 7) % count }
+    function branch(text, at) { at = draw(++size); lines[size - 1] = lines[at]; lines[at] = text }
+    BEGIN { '"$2"'; for (i = 0; i < size; i++) print lines[i] }'
+}
+
+# Each branch trades some of its counter for some of two later ones, so one score will do. The
+# counters have floors, and may have tops, a common top or a limit on their total.
+net() {
+  echo "$(variables 60), top"
+  drawn "$1" '
+    printf "while true"
+    for (i = 0; i < 60; i++) {
+      kind = draw(4)
+      printf " and %d <= x%d%s", -draw(3), i, kind == 0 ? " <= top" : kind == 1 ? " < 50" : ""
+      if (kind == 2) total = total " + x" i
+    }
+    print draw(2) ? " and 0" total " < 1000" : ""
+    for (i = 0; i < 58; i++) {
+      own = "x" i; near = "x" (i + 1); far = "x" (i + 2 + draw(58 - i)); spent = 1 + draw(2)
+      update = own becomes own " - " spent ", " near becomes near " + " (1 + draw(2))
+      branch("when " own " >= " spent ": " update ", " far becomes far " + " draw(2))
+    }'
+}
+
+for seed in 1 2 3 4; do
+  net $seed | expect_verdict "the net from seed $seed" stops 10
+  if grep '^score2' certificate; then exit 1; fi
+done

@@ -20,18 +20,26 @@ pub type Case {
   argument: Argument?,
 }
 
+// Branches are known by their positions among the cases.
+type Search { width: Size, cases: List<Case> }
+
 pub fn search(subject: Loop) -> Outcome {
-  var cases = subject.branches.map(branch => Case(branch)), scores = List<Linear>()
+  cases = subject.branches.map(branch => Case(branch))
+  var progress = Search { width: subject.variables.size, cases }
+  progress.run()
+}
+
+fn Search.run(edit self) -> Outcome {
+  var scores = List<Linear>()
   loop {
-    open = List.filled_by(cases.size, at => at).filter(at => not cases[at].is_settled())
+    open = List.filled_by(@cases.size, at => at).filter(at => not @cases[at].is_settled())
     if open.is_empty() {
-      return :ranked(Ranking { scores, proofs: cases.map(case => case.finished_proof()) })
+      return :ranked(Ranking { scores, proofs: @cases.map(case => case.finished_proof()) })
     }
 
-    branches = open.map(at => cases[at].branch)
-    slope = next_score(subject.variables.size, branches) else return :unranked(open, scores)
-    score = lifted(slope, branches)
-    for at in open { cases[at].add_score(score, score) }
+    slope = @next_score(open) else return :unranked(open, scores)
+    score = @lifted(slope, open)
+    for at in open { @cases[at].add_score(score, score) }
     scores.push(score)
   }
 }
@@ -72,21 +80,20 @@ pub fn Case.finished_proof(self) -> BranchProof {
   BranchProof { lemmas: @lemmas, argument: @argument else panic("no branch is open") }
 }
 
-fn show_drop(branch: Branch, score: Linear, least: u8) -> Equation? {
-  show_at_least(branch.guard, score.drop_under(branch.changes), least)
+fn Case.drops_by(self, score: Linear, least: u8) -> Bool {
+  show_at_least(@branch.guard, score.drop_under(@branch.changes), least) is not none
 }
 
 // If the score falls in this branch and is bounded there, returns the equation for that bound.
-fn falling_bound(branch: Branch, score: Linear) -> Equation? {
-  _ = try show_drop(branch, score, 1)
-  farkas.best_bound(branch.guard, score, 0)
+fn Case.falling_bound(self, score: Linear) -> Equation? {
+  if @drops_by(score, 1) { farkas.best_bound(@branch.guard, score, 0) } else { none }
 }
 
 // Adds a constant that makes the score at least 0 in every branch that it falls and is bounded in.
-fn lifted(score: Linear, branches: [Branch]) -> Linear {
+fn Search.lifted(self, score: Linear, open: [Int]) -> Linear {
   var lift = whole(0)
-  for branch in branches {
-    bound = falling_bound(branch, score) else continue
+  for at in open {
+    bound = @cases[at].falling_bound(score) else continue
     needed = farkas.least_value(bound).neg()
     if needed.compare(lift) > 0 { lift = needed }
   }
@@ -99,34 +106,41 @@ fn lifted(score: Linear, branches: [Branch]) -> Linear {
 //
 // A linear program for all the branches at once is large, and a few of them usually decide it. So
 // both searches solve for a few, and add another only when the answer fails on it.
-fn next_score(width: Size, branches: [Branch]) -> Linear? {
+fn Search.next_score(self, open: [Int]) -> Linear? {
   // In the loop's own order, each branch may ask just a little more than the last, and they'd all
   // be added. The seed is fixed, so that a loop always gets the same certificate.
   var rng = random.new(0)
-  shuffled = rng.sample(branches, branches.size)
-  score_for_all(width, shuffled) else score_for_one(width, branches, shuffled)
+  shuffled = rng.sample(open, open.size)
+  @score_for_all(shuffled) else @score_for_one(open, shuffled)
 }
 
-fn score_for_all(width: Size, branches: [Branch]) -> Linear? {
-  var lowering = List<Branch>(), score = linear.zero()
-  while branches.first_where(branch => falling_bound(branch, score) is none) is some(missed) {
-    lowering.push(missed)
-    score = try farkas.find_score(width, lowering, [])
+fn Search.score_for_all(self, take unused: List<Int>) -> Linear? {
+  var lowering = List<Int>(), score = linear.zero()
+  while unused.find_where(at => @cases[at].falling_bound(score) is none) is some(missed) {
+    lowering.push(unused.remove(missed))
+    score = try @find_score(lowering, [])
   }
 
   score
 }
 
-fn score_for_one(width: Size, branches: [Branch], shuffled: [Branch]) -> Linear? {
-  // What stood in one branch's way is likely to stand in the next's.
-  var obstacles = List<Branch>()
-  for at in 0..branches.size {
-    while farkas.find_score(width, branches[at..at + 1], obstacles) is some(score) {
-      raising =
-        shuffled.first_where(branch => show_drop(branch, score, 0) is none) else return score
+// What stood in one branch's way is likely to stand in the next's.
+fn Search.score_for_one(self, open: [Int], shuffled: [Int]) -> Linear? {
+  var obstacles = List<Int>()
+  for lowering in open {
+    while @find_score([lowering], obstacles) is some(score) {
+      raising = shuffled.first_where(at => not @cases[at].drops_by(score, 0)) else return score
       obstacles.push(raising)
     }
   }
 
   none
+}
+
+fn Search.find_score(self, lowering: [Int], others: [Int]) -> Linear? {
+  farkas.find_score(@width, @branches_at(lowering), @branches_at(others))
+}
+
+fn Search.branches_at(self, positions: [Int]) -> List<Branch> {
+  positions.map(at => @cases[at].branch)
 }

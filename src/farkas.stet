@@ -7,6 +7,7 @@ import ./certificates { Equation }
 import ./division { floor_div, rounded }
 import ./linear { Linear, whole }
 import ./loops { Branch }
+import ./parts { Catalog, Part }
 import ./simplex
 
 // A linear program that's being built. Its unknowns are fractions that are at least 0.
@@ -85,13 +86,8 @@ pub fn show_at_least(conditions: [Linear], quantity: Linear, least: u8) -> Equat
 // any of the `others`. It prefers small coefficients, and leaves the constant at 0. The lemma only
 // finds every such score if each guard can hold.
 pub fn find_score(width: Size, lowering: [Branch], others: [Branch]) -> Linear? {
-  // A coefficient may be negative, so it's the difference of two unknowns.
-  var program = Program {}, coefficients = List<Linear>()
-  for _ in 0..width {
-    positive_part = program.new_unknown(1)
-    coefficients.push(positive_part.minus(program.new_unknown(1)))
-  }
-
+  var program = Program {}
+  coefficients = List.filled_by(width, _ => program.new_coefficient())
   score = Template { coefficients, constant: linear.zero() }
   for branch in lowering {
     // Any bound will do, since a constant can lift it.
@@ -101,8 +97,18 @@ pub fn find_score(width: Size, lowering: [Branch], others: [Branch]) -> Linear? 
 
   for branch in others { program.require_drop(score, branch, 0) }
 
-  found = try simplex.minimize(program.costs, program.conditions)
-  numbers = score.coefficients.map(each => each.evaluate(found.numerators))
+  program.cheapest_score(coefficients)
+}
+
+// A coefficient may be negative, so it's the difference of two unknowns.
+fn Program.new_coefficient(edit self) -> Linear {
+  positive_part = @new_unknown(1)
+  positive_part.minus(@new_unknown(1))
+}
+
+fn Program.cheapest_score(self, coefficients: [Linear]) -> Linear? {
+  found = try simplex.minimize(@costs, @conditions)
+  numbers = coefficients.map(each => each.evaluate(found.numerators))
   rounded(Linear { coefficients: numbers, constant: whole(0) })
 }
 
@@ -111,4 +117,46 @@ fn Program.require_drop(edit self, score: Template, branch: Branch, least: u8) {
   falls = branch.changes.map(change => change.times(whole(-1)))
   bound = @bound_below(branch.guard, weighted_sum(score.coefficients, falls, width))
   @conditions.push(bound.minus(linear.constant(whole(least))))
+}
+
+// Does as `find_score` does for the branches at these positions, though it may break a tie another
+// way. That has equations for every variable in every branch, and this for each part once.
+pub fn find_score_by_parts(
+  width: Size,
+  catalog: Catalog,
+  lowering: [Int],
+  others: [Int],
+) -> Linear? {
+  var program = Program {}
+  score = List.filled_by(width, variable => {
+    is_guarded = lowering.all(at => catalog.outlines[at].guarded.has(variable))
+    if is_guarded { program.new_coefficient() } else { linear.zero() }
+  })
+
+  for part in Set.of(lowering.flat_map(at => catalog.outlines[at].bound_parts)) {
+    _ = program.bound_part(catalog.parts.key_at(part), score)
+  }
+
+  // The multiples that give a part its best bound do so in every branch that has it.
+  var bounds = Map<Int, Linear>()
+  for count, at in lowering + others {
+    outline = catalog.outlines[at]
+    least = if count < lowering.size { 1 } else { 0 }
+    var surplus = outline.steady_drop.substitute(score).minus(linear.constant(whole(least)))
+    for part in outline.drop_parts {
+      surplus = surplus.plus(
+        bounds.get_or_insert_by(part, () => program.bound_part(catalog.parts.key_at(part), score))
+      )
+    }
+
+    program.conditions.push(surplus)
+  }
+
+  program.cheapest_score(score)
+}
+
+fn Program.bound_part(edit self, part: Part, score: [Linear]) -> Linear {
+  coefficients = part.slopes.map(slope => slope.substitute(score))
+  if coefficients.all(each => each.is_constant()) { return linear.zero() }
+  @bound_below(part.conditions, Template { coefficients, constant: linear.zero() })
 }

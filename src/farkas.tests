@@ -1,4 +1,5 @@
 import ./loop_text
+import ./samples { Sampler }
 import ./syntax
 import ./tokens
 
@@ -31,3 +32,47 @@ expect score_for("when x > 0 and y > 0: x' = x - 1 when x > 0 and y > 0: y' = y 
 expect score_for("when x > 0: x' = x + 1") == "none"
 expect score_for("when x < 0: x' = x - 1") == "none"
 expect score_for("when x > 0: x' = x - 1", "when y > 0: x' = y") == "none"
+
+// Its conditions and updates come from so few that branches often have a part in common.
+fn any_branch(edit draw: Sampler) -> Text {
+  variables: List<Text> = ["w", "x", "y", "z"]
+  var guard: List<Text> = ["true"], update = List<Text>()
+  for name in variables {
+    other = draw.one_of(variables)
+    tests: List<Text> = [">= 0", ">= 0", "> 1", "< 3", "= 2", ">= {other}"]
+    values: List<Text> = [name, name, name, "{name} - 1", "{name} + 1", "0", "2*{name}", other]
+    for _ in 0..draw.one_of([0, 1, 1, 1, 2]) { guard.push("{name} {draw.one_of(tests)}") }
+    update.push("{name}' = {draw.one_of(values)}")
+  }
+
+  "when {guard.join(" and ")}: {update.join(", ")}"
+}
+
+test "by parts, a right score is found just where the plain program finds one" (seed: u64) {
+  set_time_limit(120s)
+  var draw = Sampler(seed), catalog = Catalog()
+  count = draw.between(1, 6)
+  source = "variables w, x, y, z {List.filled_by(count, _ => any_branch(edit draw)).join(" ")}"
+  possible = loop_text.parse(source).branches
+    .filter(branch => show_at_least(branch.guard, linear.zero(), 1) is none)
+  for branch in possible { catalog.add(branch) }
+  positions = List.filled_by(possible.size, at => at)
+  for cut in 1..=possible.size {
+    found = find_score_by_parts(4, catalog, positions[..cut], positions[cut..])
+    expect (found is none) == (find_score(4, possible[..cut], possible[cut..]) is none)
+    score = found else continue
+    for at, branch in possible {
+      drop = score.drop_under(branch.changes)
+      expect show_at_least(branch.guard, drop, if at < cut { 1 } else { 0 }) is not none
+      expect at >= cut or best_bound(branch.guard, score, 0) is not none
+    }
+  }
+}
+
+test "branches that reset a counter from the same value share its parts" {
+  var catalog = Catalog()
+  for branch in branches("while x = 9 when y > 0: x' = 0 when y > 5: x' = 0, y' = y - 1") {
+    catalog.add(branch)
+    expect catalog.parts.size == 3
+  }
+}

@@ -86,13 +86,16 @@ test "the search does as well as trying every small score" (seed: u64) {
   count = draw.between(1, 5)
   rules = List.filled_by(count, _ => any_rule(edit draw))
   source = "variables x, y, z {rules.map(rule => rule.source()).join(" ")}"
-  outcome = rankings.search(loop_text.parse(source))
   left = left_by_small_scores(rules)
-  if small_scores.any(score => rules.all(rule => rule.lowers(score))) {
-    expect outcome is :ranked(ranking) and ranking.scores.size == 1
-  } else if left.is_empty() {
-    expect outcome is :ranked(_)
-  } else if outcome is :unranked(open, _) {
-    expect open.all(at => left.has(at))
+  has_one_score = small_scores.any(score => rules.all(rule => rule.lowers(score)))
+  for method in rankings.Method.all {
+    outcome = rankings.search(loop_text.parse(source), method)
+    if has_one_score {
+      expect outcome is :ranked(ranking) and ranking.scores.size == 1
+    } else if left.is_empty() {
+      expect outcome is :ranked(_)
+    } else if outcome is :unranked(open, _) {
+      expect open.all(at => left.has(at))
+    }
   }
 }

@@ -6,6 +6,7 @@ import ./contradictions
 import ./farkas { show_at_least }
 import ./linear { Linear, whole }
 import ./loops { Branch, Loop }
+import ./parts { Catalog }
 
 // `unranked` has the positions of the branches that no score was found for. The others can each be
 // taken only so many times, so a cycle is made of these. It also has the scores that the others
@@ -20,12 +21,21 @@ pub type Case {
   argument: Argument?,
 }
 
-// Branches are known by their positions among the cases.
-type Search { width: Size, cases: List<Case> }
+// How the linear programs are set up. In many variables, they're far smaller `by_parts`.
+pub type Method = plain | by_parts
 
-pub fn search(subject: Loop) -> Outcome {
+// Branches are known by their positions among the cases. Only a search by parts has a catalog.
+type Search { width: Size, cases: List<Case>, catalog: Catalog? = none }
+
+pub fn search(subject: Loop, method: Method) -> Outcome {
   cases = subject.branches.map(branch => Case(branch))
   var progress = Search { width: subject.variables.size, cases }
+  if method == :by_parts {
+    var catalog = Catalog()
+    for case in progress.cases { catalog.add(case.branch) }
+    progress.catalog = catalog
+  }
+
   progress.run()
 }
 
@@ -138,6 +148,10 @@ fn Search.score_for_one(self, open: [Int], shuffled: [Int]) -> Linear? {
 }
 
 fn Search.find_score(self, lowering: [Int], others: [Int]) -> Linear? {
+  if @catalog is some(catalog) {
+    return farkas.find_score_by_parts(@width, catalog, lowering, others)
+  }
+
   farkas.find_score(@width, @branches_at(lowering), @branches_at(others))
 }
 

@@ -7,7 +7,13 @@ import ./syntax
 // The scores that were found and passed the checker, or else the positions of the branches left.
 fn scores_for(branches: Str) -> Text {
   subject = loop_text.parse("variables x, y, z {branches}")
-  match search(subject) {
+  plain = scores_by(:plain, subject)
+  expect scores_by(:by_parts, subject) == plain
+  plain
+}
+
+fn scores_by(method: Method, subject: Loop) -> Text {
+  match search(subject, method) {
     :ranked(ranking) => {
       checker.verify(subject, :stops(ranking))
       ranking.scores.map(score => syntax.expression_text(score, subject.variables)).join(", ")
@@ -50,7 +56,7 @@ expect scores_for("when x > 0 and 2*y >= 1 and 2*z >= 1: x' = x - y - z + 1") ==
 // How many scores were found and passed the checker.
 fn score_count(source: Str) -> Int? {
   subject = loop_text.parse(source)
-  :ranked(ranking) = search(subject) else return none
+  :ranked(ranking) = search(subject, each(Method.all)) else return none
   checker.verify(subject, :stops(ranking))
   ranking.scores.size
 }

@@ -16,7 +16,7 @@ pub fn solve(subject: Loop, effort: Effort, is_short: Bool = false) -> Report {
   // Given just the loop and the text, the checker comes to the same verdict.
   claim result.verdict == :unknown or verdicts.judge(subject, result.text).verdict == result.verdict
 
-  (open, shared) = match rankings.search(subject) {
+  (open, shared) = match rankings.search(subject, :plain) {
     :ranked(ranking) => return certified(subject, :stops(ranking))
     :unranked(positions, scores) => (positions, scores)
   }

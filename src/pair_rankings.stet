@@ -15,8 +15,12 @@ import ./pairs { Pair, Score, branches_of }
 import ./rankings { Case }
 import ./whole_scores
 
-// The last two have the positions of the branches that are still in doubt.
-pub type Outcome = ranked(PairRanking) | unranked(List<Int>) | out_of_budget(List<Int>)
+// The last two have the positions of the branches that are still in doubt. With `has_scores`, the
+// budget only fell short of writing out every pair.
+pub type Outcome =
+  | ranked(PairRanking)
+  | unranked(List<Int>)
+  | out_of_budget(List<Int>, has_scores: Bool)
 
 // The branches of a group have equally many scores, and `doubtful` has those that are in any group.
 type Progress { scores: List<List<Linear>>, doubtful: Set<Int>, waiting: List<List<Pair>> = [] }
@@ -30,9 +34,8 @@ pub fn search(subject: Loop, shared: [Linear], open: [Int], edit budget: Budget)
     if not progress.doubtful.is_empty() { return :unranked(progress.doubtful.keys().sorted()) }
     Outcome.ranked(ranking_for(subject, shared, progress.scores, edit budget))
   } catch budgets.Spent(_) {
-    :out_of_budget(
-      if progress.doubtful.is_empty() { open } else { progress.doubtful.keys().sorted() }
-    )
+    has_scores = progress.doubtful.is_empty()
+    :out_of_budget(if has_scores { open } else { progress.doubtful.keys().sorted() }, has_scores)
   }
 }
 

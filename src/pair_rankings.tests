@@ -15,7 +15,7 @@ fn summary(branches: Str) -> Text {
   match outcome_for(branches, edit budget) {
     :ranked(_) => "ranked"
     :unranked(doubtful) => "none for {doubtful}"
-    :out_of_budget(_) => "out of budget"
+    :out_of_budget(_, _) => "out of budget"
   }
 }
 
@@ -59,7 +59,7 @@ test "wherever the budget runs out, the search says so" {
     var budget = Budget { left: work }
     outcome = outcome_for(inward, edit budget)
     if outcome is :ranked(_) { break }
-    expect outcome is :out_of_budget(doubtful) and not doubtful.is_empty()
+    expect outcome is :out_of_budget(doubtful, _) and not doubtful.is_empty()
     work += 50
   }
 

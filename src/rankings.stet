@@ -13,6 +13,10 @@ import ./parts { Catalog }
 // lower.
 pub type Outcome = ranked(Ranking) | unranked(open: List<Int>, scores: List<Linear>)
 
+pub fn Outcome.left_open(self) -> List<Int> {
+  if self is :unranked(open, _) { open } else { [] }
+}
+
 // A branch or a pair, and what has been shown of it. Its guard ends with the lemmas' conditions.
 pub type Case {
   pub readonly branch: Branch,

@@ -8,6 +8,20 @@ import ./pair_rankings
 import ./rankings
 import ./verdicts { Report, supports }
 import ./walks
+import ./whole_scores { has_whole_corners }
+
+// In so few variables, the plain search for scores is quick enough.
+const few_variables = 8
+
+type Finding = proposal(Certificate) | nothing(Doubt)
+
+// `has_scores` says that the search by pairs succeeded, but couldn't afford its certificate.
+type Doubt {
+  branches: List<Int>,
+  longest_cycle: Int,
+  is_out_of_budget: Bool = false,
+  has_scores: Bool = false,
+}
 
 pub fn solve(subject: Loop, effort: Effort, is_short: Bool = false) -> Report {
   claim result.verdict == :unknown
@@ -16,29 +30,60 @@ pub fn solve(subject: Loop, effort: Effort, is_short: Bool = false) -> Report {
   // Given just the loop and the text, the checker comes to the same verdict.
   claim result.verdict == :unknown or verdicts.judge(subject, result.text).verdict == result.verdict
 
-  (open, shared) = match rankings.search(subject, :plain) {
-    :ranked(ranking) => return certified(subject, :stops(ranking))
+  match search(subject, effort) {
+    :proposal(found) => {
+      var certificate = found
+      if is_short and edit certificate is :stops_by_pairs(ranking) { ranking.shorten() }
+      certified(subject, certificate)
+    }
+    :nothing(doubt) => unknown(doubt.branches, doubt.longest_cycle, doubt.is_out_of_budget)
+  }
+}
+
+// Finds a certificate wherever the plain search for scores leads to one. Going by parts is quicker,
+// but may choose other scores, which can matter in two ways. At a corner that isn't whole, one
+// score may pass by rounding where another doesn't, and leave other branches open. And a
+// certificate by pairs has to pay for each shared score out of its budget.
+fn search(subject: Loop, effort: Effort) -> Finding {
+  width = subject.variables.size
+  if width <= few_variables {
+    return follow_up(subject, rankings.search(subject, :plain), effort)
+  }
+
+  by_parts = rankings.search(subject, :by_parts)
+  finding = follow_up(subject, by_parts, effort)
+  :nothing(doubt) = finding else return finding
+  if doubt.has_scores
+      or subject.branches.any(branch => not has_whole_corners(width, branch.guard)) {
+    plain = rankings.search(subject, :plain)
+    if plain.left_open() != by_parts.left_open() or (doubt.has_scores and plain != by_parts) {
+      return follow_up(subject, plain, effort)
+    }
+  }
+
+  finding
+}
+
+// Tries cycles and then pairs on any branches that the shared scores left open.
+fn follow_up(subject: Loop, scored: rankings.Outcome, effort: Effort) -> Finding {
+  (open, shared) = match scored {
+    :ranked(ranking) => return :proposal(:stops(ranking))
     :unranked(positions, scores) => (positions, scores)
   }
 
-  longest = match cycles.search(subject, open, effort) {
-    :found(cycle) => return certified(subject, :endless(cycle))
+  longest_cycle = match cycles.search(subject, open, effort) {
+    :found(cycle) => return :proposal(:endless(cycle))
     :none_found(passes) => passes
   }
 
-  if walks.search(subject, open, effort) is some(cycle) {
-    return certified(subject, :endless(cycle))
-  }
+  if walks.search(subject, open, effort) is some(cycle) { return :proposal(:endless(cycle)) }
 
   var budget = Budget.for_pairs(effort)
   match pair_rankings.search(subject, shared, open, edit budget) {
-    :ranked(found) => {
-      var ranking = found
-      if is_short { ranking.shorten() }
-      certified(subject, :stops_by_pairs(ranking))
-    }
-    :unranked(doubtful) => unknown(doubtful, longest, is_out_of_budget: false)
-    :out_of_budget(doubtful) => unknown(doubtful, longest, is_out_of_budget: true)
+    :ranked(ranking) => :proposal(:stops_by_pairs(ranking))
+    :unranked(branches) => :nothing(Doubt { branches, longest_cycle })
+    :out_of_budget(branches, has_scores) =>
+      :nothing(Doubt { branches, longest_cycle, is_out_of_budget: true, has_scores })
   }
 }
 

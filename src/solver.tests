@@ -98,6 +98,16 @@ test "a verdict agrees with running the loop" (model: Model) {
   }
 }
 
+test "a loop in many variables gets any verdict that the plain search leads to" (model: Model) {
+  set_time_limit(120s)
+  unused = List.filled_by(few_variables, at => "unused{at}").join(", ")
+  rules = model.rules().map(rule => rule.source()).join(" ")
+  subject = loop_text.parse("variables x, y, {unused} {rules}")
+  if follow_up(subject, rankings.search(subject, :plain), 1) is :proposal(certificate) {
+    expect solve(subject, 1).verdict == certified(subject, certificate).verdict
+  }
+}
+
 test "a certificate passes for a changed loop only if it's still true" (
   model: Model,
   change: Sum,

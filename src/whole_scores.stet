@@ -60,7 +60,7 @@ fn is_plainly_hopeless(width: Size, group: [Pair], edit budget: Budget) -> Bool 
 // Whether it's plain that rounded conditions have only whole corners. That's so if each bounds one
 // variable or the difference of two. So it is too with another that has a variable to itself, with
 // a coefficient of 1 or -1, since a change of variables makes it a bound on that one.
-fn has_whole_corners(width: Size, conditions: [Linear]) -> Bool {
+pub fn has_whole_corners(width: Size, conditions: [Linear]) -> Bool {
   var slopes = Set<List<Integer>>()
   for condition in conditions.map(each => rounded(each)) {
     slope = List.filled_by(width, at => condition.coefficient(at))

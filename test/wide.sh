@@ -31,6 +31,27 @@ for order in cat tac; do
   if grep '^score2' certificate; then exit 1; fi
 done
 
+# Adds 1 to a number of $1 digits. Each carries at $2, and has room if it's $3.
+odometer() {
+  variables "$1"
+  full='' resets=''
+  for i in $(seq 0 $(($1 - 1))); do
+    echo "when ${full}x$i $3: ${resets}x$i' = x$i + 1"
+    full="${full}x$i = $2 and " resets="${resets}x$i' = 0, "
+  done | $4
+}
+
+counters() {
+  variables "$1"
+  seq 0 $(($1 - 1)) | sed "s/.*/when x& > 0: x&' = x& - 1/" | $2
+}
+
+for order in cat tac; do
+  odometer 40 9 '< 9' $order | expect_verdict "40 digits, by $order" stops 10
+  odometer 64 1 '= 0' $order | expect_verdict "64 bits, by $order" stops 60
+  counters 500 $order | expect_verdict "500 counters, by $order" stops 10
+done
+
 # Runs the awk program $2, which draws a loop from the seed $1. The branches come out shuffled.
 drawn() {
   awk -v seed="$1" -v becomes="' = " '

@@ -83,3 +83,22 @@ for seed in 1 2 3 4; do
   net $seed | expect_verdict "the net from seed $seed" stops 10
   if grep '^score2' certificate; then exit 1; fi
 done
+
+# A number of 32 digits, beside 30 separate counters. Each digit has its own base, counts up or down,
+# and is tested for being at its end or past it. The variables are declared in any order.
+mixed_number() {
+  variables 62
+  drawn "$1" '
+    for (i = 0; i < 62; i++) { at = draw(i + 1); names[i] = names[at]; names[at] = "x" i }
+    for (i = 0; i < 32; i++) {
+      own = names[i]; sign = draw(2) ? 1 : -1; last = 1 + draw(12)
+      branch("when " full sign "*" own " < " last ": " resets own becomes own " + " sign)
+      full = full sign "*" own (draw(2) ? " = " : " >= ") last " and "
+      resets = resets own becomes "0, "
+    }
+    for (; i < 62; i++) branch("when " names[i] " > " draw(9) ": " names[i] becomes names[i] " - 1")'
+}
+
+for seed in 1 2 3 4; do
+  mixed_number $seed | expect_verdict "the number from seed $seed" stops 10
+done

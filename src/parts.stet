@@ -18,6 +18,7 @@ pub data Outline {
   bound_parts: List<Int> = [],
   drop_parts: List<Int> = [],
   steady_drop: Linear,
+  unchanged_count: Int,  // how many variables the branch leaves alone
 }
 
 // Some variables, and the conditions on them, which number those variables from 0.
@@ -32,7 +33,11 @@ pub type Catalog {
 pub fn Catalog.new() -> Catalog { Catalog {} }
 
 pub fn Catalog.add(edit self, branch: Branch) {
-  var outline = Outline { steady_drop: drop_in(branch, change => change.constant) }
+  var outline = Outline {
+    steady_drop: drop_in(branch, change => change.constant),
+    unchanged_count: branch.changes.count(each => each.is_constant() and each.constant.is_zero()),
+  }
+
   used = Set.of(branch.changes.flat_map(variables_of))
   for _, group in split(branch.guard, copy used) {
     Group { variables, conditions } = group

@@ -29,7 +29,7 @@ pub type Case {
 pub type Method = plain | by_parts
 
 // Branches are known by their positions among the cases. Only a search by parts has a catalog.
-type Search { width: Size, cases: List<Case>, catalog: Catalog? = none }
+type Search { width: Size, cases: List<Case>, catalog: Catalog? = none, obstacles: List<Int> = [] }
 
 pub fn search(subject: Loop, method: Method) -> Outcome {
   cases = subject.branches.map(branch => Case(branch))
@@ -80,13 +80,10 @@ pub fn Case.is_settled(self) -> Bool { @argument is not none }
 // `next` is the score that applies after the pass.
 pub fn Case.add_score(edit self, score: Linear, next: Linear) {
   fall = score.drop_to(next, @branch.changes)
-  if show_at_least(@branch.guard, fall, 1) is some(drop)
-      and show_at_least(@branch.guard, score, 0) is some(bound) {
+  if @show(fall, 1) is some(drop) and @show(score, 0) is some(bound) {
     @argument = :lowers(Descent { drops: @drops + [drop], bound })
   } else {
-    @drops.push(
-      show_at_least(@branch.guard, fall, 0) else panic("no open branch raises a new score")
-    )
+    @drops.push(@show(fall, 0) else panic("no open branch raises a new score"))
   }
 }
 
@@ -94,8 +91,15 @@ pub fn Case.finished_proof(self) -> BranchProof {
   BranchProof { lemmas: @lemmas, argument: @argument else panic("no branch is open") }
 }
 
+// Some fractions meet an open case's guard, so its conditions say nothing about a constant.
+fn Case.show(self, quantity: Linear, least: u8) -> Equation? {
+  if not quantity.is_constant() { return show_at_least(@branch.guard, quantity, least) }
+  if quantity.constant.compare(whole(least)) < 0 { return none }
+  Equation { scale: whole(1), sum: linear.constant(quantity.constant) }
+}
+
 fn Case.drops_by(self, score: Linear, least: u8) -> Bool {
-  show_at_least(@branch.guard, score.drop_under(@branch.changes), least) is not none
+  @show(score.drop_under(@branch.changes), least) is not none
 }
 
 // If the score falls in this branch and is bounded there, returns the equation for that bound.
@@ -120,7 +124,7 @@ fn Search.lifted(self, score: Linear, open: [Int]) -> Linear {
 //
 // A linear program for all the branches at once is large, and a few of them usually decide it. So
 // both searches solve for a few, and add another only when the answer fails on it.
-fn Search.next_score(self, open: [Int]) -> Linear? {
+fn Search.next_score(edit self, open: [Int]) -> Linear? {
   // In the loop's own order, each branch may ask just a little more than the last, and they'd all
   // be added. The seed is fixed, so that a loop always gets the same certificate.
   var rng = random.new(0)
@@ -139,12 +143,21 @@ fn Search.score_for_all(self, take unused: List<Int>) -> Linear? {
 }
 
 // What stood in one branch's way is likely to stand in the next's.
-fn Search.score_for_one(self, open: [Int], shuffled: [Int]) -> Linear? {
-  var obstacles = List<Int>()
-  for lowering in open {
-    while @find_score([lowering], obstacles) is some(score) {
+fn Search.score_for_one(edit self, open: [Int], shuffled: [Int]) -> Linear? {
+  var candidates = copy open
+  if @catalog is some(catalog) {
+    // By parts, an obstacle is cheap enough to keep for the next score too. An outer loop resets
+    // the inner ones' counters, so the branches that change the most variables are tried first.
+    @obstacles.retain(at => not @cases[at].is_settled())
+    candidates.sort_by_int(at => catalog.outlines[at].unchanged_count)
+  } else {
+    @obstacles.clear()
+  }
+
+  for lowering in candidates {
+    while @find_score([lowering], @obstacles) is some(score) {
       raising = shuffled.first_where(at => not @cases[at].drops_by(score, 0)) else return score
-      obstacles.push(raising)
+      @obstacles.push(raising)
     }
   }
 

@@ -506,6 +506,12 @@ test "the help describes --short" with scenarios {
   })
 }
 
+test "the help says what --effort costs in memory" with scenarios {
+  with_tool(() => {
+    expect run_command("prove --help").stdout.contains("14 MB of memory")
+  })
+}
+
 fn expect_refused_by_both(source: Str, reason: Str) {
   expect checked(source, countdown_certificate) == refused("a.loop:{reason}")
   expect run_command("prove a.loop") == refused("a.loop:{reason}")

@@ -28,6 +28,8 @@ None.
 - A comment ends at LF or CR LF. One that goes on past another kind of line break (a lone CR, VT,
   FF, U+0085, U+2028 or U+2029) is refused, since it could hide a branch that an editor shows.
   A certificate's comment may hold any other control character.
+- A loop's `--`, leading 0 or control character is reported ahead of any other mistake in it, except
+  for a comment that goes on past a line break.
 - A loop needs at least one variable and one branch.
 - A `stops` certificate with shared scores lists every branch once, in the loop's order. A cycle
   lists every variable in the order declared.
@@ -44,6 +46,8 @@ None.
 - A certificate whose text doesn't follow the format is `rejected`, with code 4. Code 2 is for a
   file that can't be read, or isn't UTF-8.
 - One score is preferred to a list, but a list isn't always the shortest possible.
+- Above 8 variables, `prove` searches for scores another way, so declaring one more variable can
+  change which certificate is printed.
 - `prove` tries pairs last, after shared scores and cycles, and with a budget of their own.
 - If that budget runs out, `unknown` still has its "No score was found" line, which may then name
   branches that more effort would clear. If the budget only falls short of writing out every pair,

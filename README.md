@@ -202,12 +202,39 @@ values to find long ones. `prove FILE --effort 10` gives it ten times the budget
 and not time, so the verdict is the same on every machine. Even a short cycle can be missed, if its
 guards leave only a sliver, such as a long, thin triangle. "Cycles of up to 9 passes" in the report
 means that the search ruled out all of those, and gave up on none. That has no certificate.
+The search goes by the order of the branches, so reordering them can turn `endless` into `unknown`.
+
+## Time and memory
+
+`--effort` costs memory too, about 14 MB for each unit. `when x > 0: x' = x + 1` takes 14 MB by
+default, 140 MB at `--effort 10` and 1.3 GB at 100. In a loop with hundreds of branches, the search
+by pairs can take about 400 MB for each unit.
 
 Loops like the examples take well under a second, and 5,000 simple branches take a few seconds.
-Loops of 50 dense branches in 20 variables have taken from under 1 second to 13. Memory grows with
-the square of the number of variables, to about 400 MB for 1,000. If every branch gets its own
-score, the time and the certificate grow with the square of their number, to about 18 seconds and
-18 MB for 1,600.
+Loops of 50 dense branches in 20 variables have taken from under 1 second to 13, but one dense branch
+in 8 variables can take over 30 seconds to get `unknown`. Memory grows with the number of variables
+times the number of conditions in all the branches, to about 550 MB for 1,000 separate counters. If
+every branch gets its own score, the certificate grows with the square of their number, and the time
+at least as fast. In 3 variables, that's about 18 MB and 18 seconds for 1,600.
+
+These take about as long with their branches in any order. test/wide.sh writes them out.
+
+| Loop | Verdict | Seconds | Tested limit |
+|-|-|-:|-:|
+| Tokens move down a line of 60 counters, each bounded in the `while` line | `stops` | 0.5 | 10 |
+| The same, with a last branch that makes a ring | `endless` | 1 | 10 |
+| A line of 100 | `stops` | 2 | 60 |
+| An odometer of 40 digits | `stops` | 1 | 10 |
+| A counter of 64 bits | `stops` | 5 | 60 |
+| 500 separate counters | `stops` | 1.5 | 10 |
+
+Their time grows with about the cube of their size, so a line of 200 takes 16 seconds. A ring of 100
+gets `unknown` by default, and `endless` at `--effort 3`.
+
+Those times come from a quicker search for scores, which is used above 8 variables. Before it says
+`unknown`, `prove` also runs the plain search if that could give another verdict, which can still take
+minutes. It does so where a guard may have corners that aren't whole, as `x + y > 0 and x >= y` has,
+or where the budget only fell short of writing out a certificate by pairs.
 
 A full certificate by pairs grows with the square of the number of branches. A chain of 100
 program points takes under a second and prints 1 MB. One of 600 takes a few seconds and 400 MB of
@@ -217,7 +244,8 @@ taken up to 5 seconds.
 With `--short`, those chains print 25 KB and 160 KB, and take no longer to prove or to check. The
 budget goes no further, and `check` still visits every pair. Where guards are long, working out the
 contradictions is slower than reading them: 2 seconds in place of 0.5, for 100 points that each add
-to the counter under 30 `while` conditions.
+to the counter under 30 `while` conditions. Checking a short certificate for 5,000 branches can take
+40 seconds.
 
 ## What's proved, and what's tested
 
@@ -275,6 +303,8 @@ panic and print no verdict.
 - That `other pairs never run` is rejected anywhere but at the end of a certificate by pairs, and
   that no pair may be left out without it.
 - That 2,000 simple branches in various orders, or a guard of 2,000 conditions, get a verdict in
-  good time (test/scale.sh).
+  good time (test/scale.sh). So do the loops in the table above, and generated ones of those kinds
+  (test/wide.sh).
+- That the quicker search for scores loses no verdict that the plain one leads to.
 - That `unknown` doesn't count a length of cycle that the search gave up on.
 - Reading the command line, refusing only files that can't be read, and the wording of messages.

@@ -18,8 +18,11 @@ type Command =
   | check(loop_file: cli.FileOrDash, certificate: cli.FileOrDash)  // verify a certificate
 
 data Search {
-  effort: budgets.Effort = 1,  // search N times as hard for a cycle, and by pairs of branches
-  is_short: Bool,              // print one line in place of the pairs of branches that never run
+  // search N times as hard for a cycle, and by pairs of branches.
+  // Each unit can take about 14 MB of memory, so 100 takes over 1 GB.
+  // With hundreds of branches, a unit can take 400 MB
+  effort: budgets.Effort = 1,
+  is_short: Bool,  // print one line in place of the pairs of branches that never run
 }
 
 Command is cli.Cli

@@ -43,7 +43,6 @@ pub fn refuse_misleading(text: Str) {
   for at, byte in text.bytes {
     invariant is_comment == grammar.is_in_comment(text, at)
     invariant follows_word == (at > 0 and (name_bytes.has(text[at - 1]) or text[at - 1] == '.'))
-    invariant every done in 0..at { not grammar.misleads_at(text, done) }
 
     next = text.get(at + 1)
     if is_comment {

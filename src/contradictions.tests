@@ -2,7 +2,7 @@ import ./certificates { Ranking }
 import ./checker
 import ./loop_text
 import ./loops { Branch, Loop }
-import ./rankings { Case }
+import ./cases { Case }
 import ./samples { Sampler }
 
 // Whatever is found has to pass the checker.

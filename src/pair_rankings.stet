@@ -12,7 +12,7 @@ import ./linear { Linear, whole }
 import ./loops { Loop }
 import ./pair_scores
 import ./pairs { Pair, Score, branches_of }
-import ./rankings { Case }
+import ./cases { Case }
 import ./whole_scores
 
 // The last two have the positions of the branches that are still in doubt. With `has_scores`, the

@@ -1,5 +1,6 @@
 import ./checker
 import ./loop_text
+import ./rankings
 
 fn outcome_for(branches: Str, edit budget: Budget) -> Outcome {
   subject = loop_text.parse("variables p, x, y, z {branches}")

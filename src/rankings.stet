@@ -1,9 +1,9 @@
 // Searches for an ordered list of scores that shows that a loop stops. Each score settles the
 // branches that lower it, and the next is sought for the rest. What's found is only a proposal.
 import random
-import ./certificates { Argument, BranchProof, Descent, Equation, Lemma, Ranking }
-import ./contradictions
-import ./farkas { show_at_least }
+import ./cases { Case }
+import ./certificates { Ranking }
+import ./farkas
 import ./linear { Linear, whole }
 import ./loops { Branch, Loop }
 import ./parts { Catalog }
@@ -15,14 +15,6 @@ pub type Outcome = ranked(Ranking) | unranked(open: List<Int>, scores: List<Line
 
 pub fn Outcome.left_open(self) -> List<Int> {
   if self is :unranked(open, _) { open } else { [] }
-}
-
-// A branch or a pair, and what has been shown of it. Its guard ends with the lemmas' conditions.
-pub type Case {
-  pub readonly branch: Branch,
-  lemmas: List<Lemma>,
-  drops: List<Equation> = [],
-  argument: Argument?,
 }
 
 // How the linear programs are set up. In many variables, they're far smaller `by_parts`.
@@ -56,55 +48,6 @@ fn Search.run(edit self) -> Outcome {
     for at in open { @cases[at].add_score(score, score) }
     scores.push(score)
   }
-}
-
-pub fn Case.new(branch: Branch) -> Case {
-  lemmas = contradictions.rounding_lemmas(branch.guard)
-  guard = branch.guard + lemmas.map(lemma => lemma.condition)
-  contradiction = show_at_least(guard, linear.zero(), 1)
-  Case {
-    branch: Branch { ..branch, guard },
-    lemmas,
-    argument: contradiction.map(equation => Argument.never_runs(equation)),
-  }
-}
-
-// Settles a branch that has a condition such as -1 >= 0, without solving anything.
-pub fn Case.plainly_impossible(branch: Branch) -> Case? {
-  equation = try contradictions.false_constant(branch.guard)
-  Case { branch, lemmas: [], argument: :never_runs(equation) }
-}
-
-pub fn Case.is_settled(self) -> Bool { @argument is not none }
-
-// `next` is the score that applies after the pass.
-pub fn Case.add_score(edit self, score: Linear, next: Linear) {
-  fall = score.drop_to(next, @branch.changes)
-  if @show(fall, 1) is some(drop) and @show(score, 0) is some(bound) {
-    @argument = :lowers(Descent { drops: @drops + [drop], bound })
-  } else {
-    @drops.push(@show(fall, 0) else panic("no open branch raises a new score"))
-  }
-}
-
-pub fn Case.finished_proof(self) -> BranchProof {
-  BranchProof { lemmas: @lemmas, argument: @argument else panic("no branch is open") }
-}
-
-// Some fractions meet an open case's guard, so its conditions say nothing about a constant.
-fn Case.show(self, quantity: Linear, least: u8) -> Equation? {
-  if not quantity.is_constant() { return show_at_least(@branch.guard, quantity, least) }
-  if quantity.constant.compare(whole(least)) < 0 { return none }
-  Equation { scale: whole(1), sum: linear.constant(quantity.constant) }
-}
-
-fn Case.drops_by(self, score: Linear, least: u8) -> Bool {
-  @show(score.drop_under(@branch.changes), least) is not none
-}
-
-// If the score falls in this branch and is bounded there, returns the equation for that bound.
-fn Case.falling_bound(self, score: Linear) -> Equation? {
-  if @drops_by(score, 1) { farkas.best_bound(@branch.guard, score, 0) } else { none }
 }
 
 // Adds a constant that makes the score at least 0 in every branch that it falls and is bounded in.

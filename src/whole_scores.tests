@@ -1,5 +1,5 @@
 import ./loop_text
-import ./rankings { Case }
+import ./cases { Case }
 import ./samples { Sampler }
 
 fn guard_of(text: Str) -> List<Linear> {

@@ -88,8 +88,8 @@ test "the search does as well as trying every small score" (seed: u64) {
   source = "variables x, y, z {rules.map(rule => rule.source()).join(" ")}"
   left = left_by_small_scores(rules)
   has_one_score = small_scores.any(score => rules.all(rule => rule.lowers(score)))
-  for method in rankings.Method.all {
-    outcome = rankings.search(loop_text.parse(source), method)
+  subject = loop_text.parse(source)
+  for outcome in [rankings.search_plainly(subject), rankings.search_by_parts(subject)] {
     if has_one_score {
       expect outcome is :ranked(ranking) and ranking.scores.size == 1
     } else if left.is_empty() {

@@ -5,7 +5,7 @@ import ./rankings
 fn outcome_for(branches: Str, edit budget: Budget) -> Outcome {
   subject = loop_text.parse("variables p, x, y, z {branches}")
   :unranked(open, shared) =
-    rankings.search(subject, :plain) else panic("the branches share their scores")
+    rankings.search_plainly(subject) else panic("the branches share their scores")
   outcome = search(subject, shared, open, edit budget)
   if outcome is :ranked(ranking) { checker.verify(subject, :stops_by_pairs(ranking)) }
   outcome

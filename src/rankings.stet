@@ -17,22 +17,23 @@ pub fn Outcome.left_open(self) -> List<Int> {
   if self is :unranked(open, _) { open } else { [] }
 }
 
-// How the linear programs are set up. In many variables, they're far smaller `by_parts`.
-pub type Method = plain | by_parts
+// Branches are known by their positions among the cases. An obstacle is a branch that raised a
+// score that was tried, and that later tries have to allow for.
+type Search { width: Size, cases: List<Case>, method: Method, obstacles: List<Int> = [] }
 
-// Branches are known by their positions among the cases. Only a search by parts has a catalog.
-type Search { width: Size, cases: List<Case>, catalog: Catalog? = none, obstacles: List<Int> = [] }
-
-pub fn search(subject: Loop, method: Method) -> Outcome {
+pub fn search_plainly(subject: Loop) -> Outcome {
   cases = subject.branches.map(branch => Case(branch))
-  var progress = Search { width: subject.variables.size, cases }
-  if method == :by_parts {
-    var catalog = Catalog()
-    for case in progress.cases { catalog.add(case.branch) }
-    progress.catalog = catalog
-  }
+  var search = Search { width: subject.variables.size, cases, method: :plain }
+  search.run()
+}
 
-  progress.run()
+// In many variables this is far quicker, but it may choose other scores.
+pub fn search_by_parts(subject: Loop) -> Outcome {
+  cases = subject.branches.map(branch => Case(branch))
+  var catalog = Catalog()
+  for case in cases { catalog.add(case.branch) }
+  var search = Search { width: subject.variables.size, cases, method: :by_parts(catalog) }
+  search.run()
 }
 
 fn Search.run(edit self) -> Outcome {
@@ -79,7 +80,7 @@ fn Search.score_for_all(self, take unused: List<Int>) -> Linear? {
   var lowering = List<Int>(), score = linear.zero()
   while unused.find_where(at => @cases[at].falling_bound(score) is none) is some(missed) {
     lowering.push(unused.remove(missed))
-    score = try @find_score(lowering, [])
+    score = try @method.find_score(@width, @cases, lowering, [])
   }
 
   score
@@ -87,18 +88,9 @@ fn Search.score_for_all(self, take unused: List<Int>) -> Linear? {
 
 // What stood in one branch's way is likely to stand in the next's.
 fn Search.score_for_one(edit self, open: [Int], shuffled: [Int]) -> Linear? {
-  var candidates = copy open
-  if @catalog is some(catalog) {
-    // By parts, an obstacle is cheap enough to keep for the next score too. An outer loop resets
-    // the inner ones' counters, so the branches that change the most variables are tried first.
-    @obstacles.retain(at => not @cases[at].is_settled())
-    candidates.sort_by_int(at => catalog.outlines[at].unchanged_count)
-  } else {
-    @obstacles.clear()
-  }
-
-  for lowering in candidates {
-    while @find_score([lowering], @obstacles) is some(score) {
+  @obstacles = @method.obstacles_to_keep(@obstacles, @cases)
+  for lowering in @method.in_order_to_try(open) {
+    while @method.find_score(@width, @cases, [lowering], @obstacles) is some(score) {
       raising = shuffled.first_where(at => not @cases[at].drops_by(score, 0)) else return score
       @obstacles.push(raising)
     }
@@ -107,14 +99,38 @@ fn Search.score_for_one(edit self, open: [Int], shuffled: [Int]) -> Linear? {
   none
 }
 
-fn Search.find_score(self, lowering: [Int], others: [Int]) -> Linear? {
-  if @catalog is some(catalog) {
-    return farkas.find_score_by_parts(@width, catalog, lowering, others)
-  }
+// The two searches differ only in the three functions below. Each of those can affect which scores
+// are chosen, and so which certificate is printed.
+type Method = plain | by_parts(Catalog)
 
-  farkas.find_score(@width, @branches_at(lowering), @branches_at(others))
+// A plain linear program has equations for every variable in every branch. By parts, it has them
+// just once for each part, however many branches share it.
+fn Method.find_score(self, width: Size, cases: [Case], lowering: [Int], others: [Int]) -> Linear? {
+  match self {
+    :plain => farkas.find_score(width, branches_at(cases, lowering), branches_at(cases, others))
+    :by_parts(catalog) => farkas.find_score_by_parts(width, catalog, lowering, others)
+  }
 }
 
-fn Search.branches_at(self, positions: [Int]) -> List<Branch> {
-  positions.map(at => @cases[at].branch)
+// The obstacles to the last score that the search for the next begins with. Each makes every plain
+// linear program much larger, so that search starts afresh. By parts, one adds little, and keeping
+// it is cheaper than finding it again.
+fn Method.obstacles_to_keep(self, obstacles: [Int], cases: [Case]) -> List<Int> {
+  match self {
+    :plain => []
+    :by_parts(_) => obstacles.filter(at => not cases[at].is_settled())
+  }
+}
+
+// An outer loop resets the inner ones' counters, and its score has to come before theirs. So by
+// parts, the branches that change the most variables are tried first.
+fn Method.in_order_to_try(self, open: [Int]) -> List<Int> {
+  match self {
+    :plain => open
+    :by_parts(catalog) => open.sorted_by(at => catalog.outlines[at].unchanged_count)
+  }
+}
+
+fn branches_at(cases: [Case], positions: [Int]) -> List<Branch> {
+  positions.map(at => cases[at].branch)
 }

@@ -7,13 +7,13 @@ import ./syntax
 // The scores that were found and passed the checker, or else the positions of the branches left.
 fn scores_for(branches: Str) -> Text {
   subject = loop_text.parse("variables x, y, z {branches}")
-  plain = scores_by(:plain, subject)
-  expect scores_by(:by_parts, subject) == plain
+  plain = scores_in(search_plainly(subject), subject)
+  expect scores_in(search_by_parts(subject), subject) == plain
   plain
 }
 
-fn scores_by(method: Method, subject: Loop) -> Text {
-  match search(subject, method) {
+fn scores_in(outcome: Outcome, subject: Loop) -> Text {
+  match outcome {
     :ranked(ranking) => {
       checker.verify(subject, :stops(ranking))
       ranking.scores.map(score => syntax.expression_text(score, subject.variables)).join(", ")
@@ -56,7 +56,9 @@ expect scores_for("when x > 0 and 2*y >= 1 and 2*z >= 1: x' = x - y - z + 1") ==
 // How many scores were found and passed the checker.
 fn score_count(source: Str) -> Int? {
   subject = loop_text.parse(source)
-  :ranked(ranking) = search(subject, each(Method.all)) else return none
+  is_by_parts = each(false, true)
+  outcome = if is_by_parts { search_by_parts(subject) } else { search_plainly(subject) }
+  :ranked(ranking) = outcome else return none
   checker.verify(subject, :stops(ranking))
   ranking.scores.size
 }

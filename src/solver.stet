@@ -47,15 +47,15 @@ pub fn solve(subject: Loop, effort: Effort, is_short: Bool = false) -> Report {
 fn search(subject: Loop, effort: Effort) -> Finding {
   width = subject.variables.size
   if width <= few_variables {
-    return follow_up(subject, rankings.search(subject, :plain), effort)
+    return follow_up(subject, rankings.search_plainly(subject), effort)
   }
 
-  by_parts = rankings.search(subject, :by_parts)
+  by_parts = rankings.search_by_parts(subject)
   finding = follow_up(subject, by_parts, effort)
   :nothing(doubt) = finding else return finding
   if doubt.has_scores
       or subject.branches.any(branch => not has_whole_corners(width, branch.guard)) {
-    plain = rankings.search(subject, :plain)
+    plain = rankings.search_plainly(subject)
     if plain.left_open() != by_parts.left_open() or (doubt.has_scores and plain != by_parts) {
       return follow_up(subject, plain, effort)
     }

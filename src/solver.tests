@@ -103,7 +103,7 @@ test "a loop in many variables gets any verdict that the plain search leads to" 
   unused = List.filled_by(few_variables, at => "unused{at}").join(", ")
   rules = model.rules().map(rule => rule.source()).join(" ")
   subject = loop_text.parse("variables x, y, {unused} {rules}")
-  if follow_up(subject, rankings.search(subject, :plain), 1) is :proposal(certificate) {
+  if follow_up(subject, rankings.search_plainly(subject), 1) is :proposal(certificate) {
     expect solve(subject, 1).verdict == certified(subject, certificate).verdict
   }
 }

@@ -73,8 +73,19 @@ pub fn best_bound(conditions: [Linear], quantity: Linear, least: u8) -> Equation
 }
 
 // The least whole number that the equation allows its quantity to be.
-pub fn least_value(equation: Equation) -> Integer {
+fn least_value(equation: Equation) -> Integer {
   floor_div(equation.sum.constant.neg(), equation.scale).neg()
+}
+
+// The least constant, not negative, that lifts a score to at least 0 under each of these bounds.
+pub fn lift_for(bounds: [Equation]) -> Linear {
+  var lift = whole(0)
+  for bound in bounds {
+    needed = least_value(bound).neg()
+    if needed.compare(lift) > 0 { lift = needed }
+  }
+
+  linear.constant(lift)
 }
 
 pub fn show_at_least(conditions: [Linear], quantity: Linear, least: u8) -> Equation? {

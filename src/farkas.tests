@@ -21,6 +21,16 @@ expect bound_for("x >= 0", "x", 1) == "none"
 expect bound_for("x >= 0", "y", 0) == "none"
 expect bound_for("true", "0", 1) == "none"
 
+// The lift that x needs under each of these branches' guards.
+fn lift_of_x(text: Str) -> Text {
+  bounds = branches(text).filter_map(branch => best_bound(branch.guard, linear.variable(0), 0))
+  syntax.expression_text(lift_for(bounds), names)
+}
+
+expect lift_of_x("when x >= -2: skip when 2*x >= -9: skip when x > 0: skip") == "4"
+expect lift_of_x("when x > 5: skip") == "0"
+expect lift_of_x("when true: skip") == "0"
+
 fn score_for(lowering: Str, others: Str = "when true: skip") -> Text {
   score = find_score(2, branches(lowering), branches(others)) else return "none"
   syntax.expression_text(score, names)

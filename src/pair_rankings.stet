@@ -6,7 +6,7 @@
 // Settling a pair only makes the rest easier, so no choice has to be undone.
 import graph
 import ./budgets { Budget }
-import ./certificates { PairProof, PairRanking }
+import ./certificates { Equation, PairProof, PairRanking }
 import ./farkas
 import ./linear { Linear, whole }
 import ./loops { Loop }
@@ -92,20 +92,17 @@ fn Progress.settle_groups(edit self, width: Size, edit budget: Budget) {
 // Adds a constant that makes the score at least 0 in every pair that it falls and is bounded in.
 fn Progress.add_score(edit self, take group: List<Pair>, score: Score, edit budget: Budget) {
   branches = branches_of(group)
-  var lift = whole(0), left = List<Pair>()
+  var bounds = List<Equation>(), left = List<Pair>()
   for pair in take group {
     if pair.falling_bound(score, edit budget) is some(bound) {
-      needed = farkas.least_value(bound).neg()
-      if needed.compare(lift) > 0 { lift = needed }
+      bounds.push(bound)
     } else {
       left.push(pair)
     }
   }
 
-  for branch in branches {
-    @scores[branch].push(score.at(branch).plus(linear.constant(copy lift)))
-  }
-
+  lift = farkas.lift_for(bounds)
+  for branch in branches { @scores[branch].push(score.at(branch).plus(lift)) }
   @split(branches, left, edit budget)
 }
 

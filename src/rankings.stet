@@ -4,7 +4,7 @@ import random
 import ./cases { Case }
 import ./certificates { Ranking }
 import ./farkas
-import ./linear { Linear, whole }
+import ./linear { Linear }
 import ./loops { Branch, Loop }
 import ./parts { Catalog }
 
@@ -53,14 +53,7 @@ fn Search.run(edit self) -> Outcome {
 
 // Adds a constant that makes the score at least 0 in every branch that it falls and is bounded in.
 fn Search.lifted(self, score: Linear, open: [Int]) -> Linear {
-  var lift = whole(0)
-  for at in open {
-    bound = @cases[at].falling_bound(score) else continue
-    needed = farkas.least_value(bound).neg()
-    if needed.compare(lift) > 0 { lift = needed }
-  }
-
-  score.plus(linear.constant(lift))
+  score.plus(farkas.lift_for(open.filter_map(at => @cases[at].falling_bound(score))))
 }
 
 // Tries for one score that every branch lowers, and else for one that some branch lowers and none

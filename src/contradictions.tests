@@ -1,8 +1,8 @@
+import ./cases { Case }
 import ./certificates { Ranking }
 import ./checker
 import ./loop_text
 import ./loops { Branch, Loop }
-import ./cases { Case }
 import ./samples { Sampler }
 
 // Whatever is found has to pass the checker.

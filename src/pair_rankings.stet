@@ -6,21 +6,25 @@
 // Settling a pair only makes the rest easier, so no choice has to be undone.
 import graph
 import ./budgets { Budget }
+import ./cases { Case }
 import ./certificates { Equation, PairProof, PairRanking }
 import ./farkas
 import ./linear { Linear, whole }
 import ./loops { Loop }
 import ./pair_scores
 import ./pairs { Pair, Score, branches_of }
-import ./cases { Case }
 import ./whole_scores
 
-// The last two have the positions of the branches that are still in doubt. With `has_scores`, the
-// budget only fell short of writing out every pair.
-pub type Outcome =
-  | ranked(PairRanking)
-  | unranked(List<Int>)
-  | out_of_budget(List<Int>, has_scores: Bool)
+// `unranked` has the positions of the branches that are still in doubt.
+pub type Outcome = ranked(PairRanking) | unranked(doubtful: List<Int>, Setback)
+
+// Why there's no certificate. In the last case every branch has its scores, and the budget fell
+// short only of writing out the pairs.
+pub table Setback      | is_out_of_budget: Bool {
+  no_scores            | false
+  too_costly_to_search | true
+  too_costly_to_write  | true
+}
 
 // The branches of a group have equally many scores, and `doubtful` has those that are in any group.
 type Progress { scores: List<List<Linear>>, doubtful: Set<Int>, waiting: List<List<Pair>> = [] }
@@ -31,13 +35,19 @@ pub fn search(subject: Loop, shared: [Linear], open: [Int], edit budget: Budget)
   {
     progress.start(subject, open, edit budget)
     progress.settle_groups(subject.variables.size, edit budget)
-    if not progress.doubtful.is_empty() { return :unranked(progress.doubtful.keys().sorted()) }
-    Outcome.ranked(ranking_for(subject, shared, progress.scores, edit budget))
   } catch budgets.Spent(_) {
-    has_scores = progress.doubtful.is_empty()
-    :out_of_budget(if has_scores { open } else { progress.doubtful.keys().sorted() }, has_scores)
+    return :unranked(progress.in_doubt(), :too_costly_to_search)
   }
+
+  if not progress.doubtful.is_empty() { return :unranked(progress.in_doubt(), :no_scores) }
+  ranking = ranking_for(subject, shared, progress.scores, edit budget) catch budgets.Spent(_) {
+    return :unranked(open, :too_costly_to_write)
+  }
+
+  :ranked(ranking)
 }
+
+fn Progress.in_doubt(self) -> List<Int> { @doubtful.keys().sorted() }
 
 fn Progress.start(edit self, subject: Loop, open: [Int], edit budget: Budget) {
   // This score falls from an open branch to any other.

@@ -15,8 +15,8 @@ fn summary(branches: Str) -> Text {
   var budget = Budget.for_pairs(1)
   match outcome_for(branches, edit budget) {
     :ranked(_) => "ranked"
-    :unranked(doubtful) => "none for {doubtful}"
-    :out_of_budget(_, _) => "out of budget"
+    :unranked(doubtful, :no_scores) => "none for {doubtful}"
+    :unranked(_, :too_costly_to_search | :too_costly_to_write) => "out of budget"
   }
 }
 
@@ -55,16 +55,17 @@ test "a score that falls around a circle has to be bounded somewhere on it" {
 }
 
 test "wherever the budget runs out, the search says so" {
-  var work = 0
+  var work = 0, setbacks = List<Setback>()
   loop {
     var budget = Budget { left: work }
-    outcome = outcome_for(inward, edit budget)
-    if outcome is :ranked(_) { break }
-    expect outcome is :out_of_budget(doubtful, _) and not doubtful.is_empty()
+    :unranked(doubtful, setback) = outcome_for(inward, edit budget) else break
+    expect setback.is_out_of_budget and not doubtful.is_empty()
+    setbacks.push(setback)
     work += 50
   }
 
-  expect work > 0
+  setbacks.dedup()
+  expect setbacks == [:too_costly_to_search, :too_costly_to_write]
 }
 
 // The drop in z is x - 1, and fractions would let x be 1/2.

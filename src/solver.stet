@@ -4,7 +4,7 @@ import ./certificate_text
 import ./certificates { Certificate }
 import ./cycles
 import ./loops { Loop }
-import ./pair_rankings
+import ./pair_rankings { Setback }
 import ./rankings
 import ./verdicts { Report, supports }
 import ./walks
@@ -15,13 +15,9 @@ const few_variables = 8
 
 type Finding = proposal(Certificate) | nothing(Doubt)
 
-// `has_scores` says that the search by pairs succeeded, but couldn't afford its certificate.
-type Doubt {
-  branches: List<Int>,
-  longest_cycle: Int,
-  is_out_of_budget: Bool = false,
-  has_scores: Bool = false,
-}
+// The positions of the branches that are in doubt, the most passes up to which cycles were ruled
+// out, and why the search by pairs gave no certificate.
+type Doubt { branches: List<Int>, longest_cycle: Int, setback: Setback }
 
 pub fn solve(subject: Loop, effort: Effort, is_short: Bool = false) -> Report {
   claim result.verdict == :unknown
@@ -36,32 +32,39 @@ pub fn solve(subject: Loop, effort: Effort, is_short: Bool = false) -> Report {
       if is_short and edit certificate is :stops_by_pairs(ranking) { ranking.shorten() }
       certified(subject, certificate)
     }
-    :nothing(doubt) => unknown(doubt.branches, doubt.longest_cycle, doubt.is_out_of_budget)
+    :nothing(doubt) => unknown(doubt)
   }
 }
 
 // Finds a certificate wherever the plain search for scores leads to one. Going by parts is quicker,
-// but may choose other scores, which can matter in two ways. At a corner that isn't whole, one
-// score may pass by rounding where another doesn't, and leave other branches open. And a
-// certificate by pairs has to pay for each shared score out of its budget.
+// but may choose other scores, so the plain search still has its turn where that could matter.
 fn search(subject: Loop, effort: Effort) -> Finding {
-  width = subject.variables.size
-  if width <= few_variables {
+  if subject.variables.size <= few_variables {
     return follow_up(subject, rankings.search_plainly(subject), effort)
   }
 
   by_parts = rankings.search_by_parts(subject)
   finding = follow_up(subject, by_parts, effort)
   :nothing(doubt) = finding else return finding
-  if doubt.has_scores
-      or subject.branches.any(branch => not has_whole_corners(width, branch.guard)) {
-    plain = rankings.search_plainly(subject)
-    if plain.left_open() != by_parts.left_open() or (doubt.has_scores and plain != by_parts) {
-      return follow_up(subject, plain, effort)
-    }
-  }
+  if not doubt.may_depend_on_choice_of_scores(subject) { return finding }
 
-  finding
+  plain = rankings.search_plainly(subject)
+  if doubt.may_be_cleared_by(plain, by_parts) { follow_up(subject, plain, effort) } else { finding }
+}
+
+// The choice can matter in two ways. A certificate by pairs pays for each shared score out of its
+// budget, so others may make it cheap enough to write. And at a corner that isn't whole, one score
+// may pass by rounding where another doesn't, and leave other branches open.
+fn Doubt.may_depend_on_choice_of_scores(self, subject: Loop) -> Bool {
+  @setback == :too_costly_to_write
+    or subject.branches.any(branch => not has_whole_corners(subject.variables.size, branch.guard))
+}
+
+// Whether `other` could lead further than the outcome that was `tried`. The later searches go only
+// by which branches are open. The scores themselves only affect the cost of writing.
+fn Doubt.may_be_cleared_by(self, other: rankings.Outcome, tried: rankings.Outcome) -> Bool {
+  if @setback == :too_costly_to_write { return other != tried }
+  other.left_open() != tried.left_open()
 }
 
 // Tries cycles and then pairs on any branches that the shared scores left open.
@@ -81,9 +84,7 @@ fn follow_up(subject: Loop, scored: rankings.Outcome, effort: Effort) -> Finding
   var budget = Budget.for_pairs(effort)
   match pair_rankings.search(subject, shared, open, edit budget) {
     :ranked(ranking) => :proposal(:stops_by_pairs(ranking))
-    :unranked(branches) => :nothing(Doubt { branches, longest_cycle })
-    :out_of_budget(branches, has_scores) =>
-      :nothing(Doubt { branches, longest_cycle, is_out_of_budget: true, has_scores })
+    :unranked(branches, setback) => :nothing(Doubt { branches, longest_cycle, setback })
   }
 }
 
@@ -96,17 +97,18 @@ fn certified(subject: Loop, certificate: Certificate) -> Report {
   Report { verdict: judgment.verdict, text }
 }
 
-fn unknown(open: [Int], longest_cycle: Int, is_out_of_budget: Bool) -> Report {
+fn unknown(doubt: Doubt) -> Report {
   claim result.verdict == :unknown and result.text.starts_with("unknown")
 
-  branches = if open.size == 1 { "branch" } else { "branches" }
-  extent = if longest_cycle == 0 {
+  noun = if doubt.branches.size == 1 { "branch" } else { "branches" }
+  numbers = doubt.branches.map(position => "{position + 1}").join(", ")
+  extent = if doubt.longest_cycle == 0 {
     "but the search gave up even on cycles of 1 pass"
   } else {
-    "in cycles of up to {longest_cycle.with_noun("pass", "passes")} or in sample runs"
+    "in cycles of up to {doubt.longest_cycle.with_noun("pass", "passes")} or in sample runs"
   }
 
-  advice = if is_out_of_budget {
+  advice = if doubt.setback.is_out_of_budget {
     "\nThe budget ran out in the search by pairs of branches. Try a larger --effort."
   } else {
     ""
@@ -115,7 +117,7 @@ fn unknown(open: [Int], longest_cycle: Int, is_out_of_budget: Bool) -> Report {
   text = """
     unknown
 
-    No score was found for {branches} {open.map(position => "{position + 1}").join(", ")}.{advice}
+    No score was found for {noun} {numbers}.{advice}
     No repeating state was found, {extent}.
     This shows neither that the loop stops nor that it's endless.
     """

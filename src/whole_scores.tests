@@ -1,5 +1,5 @@
-import ./loop_text
 import ./cases { Case }
+import ./loop_text
 import ./samples { Sampler }
 
 fn guard_of(text: Str) -> List<Linear> {

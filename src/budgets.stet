@@ -1,6 +1,8 @@
-// A search for a cycle could go on forever, and one by pairs for hours, so each has a budget. That
-// counts the 64-bit words of the numbers it handles, and not seconds, so a loop gets the same
-// answer on every machine.
+// A search for a cycle could go on forever, and one by pairs for hours, so each has a budget. None
+// counts seconds, so a loop gets the same answer on every machine. That also means that a change to
+// any amount here can change a report.
+//
+// There are two kinds, in different units. `PairBudget.lend_as_words` is the only way between them.
 import big { Integer }
 import ./linear { Linear }
 
@@ -14,31 +16,52 @@ pub type Effort = Int where 1 <= it <= 1_000_000_000
 // budget.
 pub fn max_regions(effort: Effort) -> Int { 30 * effort }
 
-pub data Budget { left: Int }
+// Counts the 64-bit words of the numbers that a search for a cycle or for whole numbers handles.
+// Spending never fails. The search asks `is_spent`, and stops where it can say how far it got.
+pub type WordBudget { words_left: Int }
 
-pub fn Budget.new(effort: Effort) -> Budget { Budget { left: words_per_effort * effort } }
-
-pub fn Budget.for_pairs(effort: Effort) -> Budget { Budget { left: pair_work_per_effort * effort } }
-
-pub fn Budget.is_spent(self) -> Bool { @left <= 0 }
-
-pub fn Budget.spend_on_numbers(edit self, numbers: [Integer]) {
-  @left -= 1 + numbers.sum(number => max(number.magnitude.limbs.size, 1))
+pub fn WordBudget.new(effort: Effort) -> WordBudget {
+  WordBudget { words_left: words_per_effort * effort }
 }
 
-pub fn Budget.spend_on(edit self, expressions: [Linear]) {
-  @left -= 1
+pub fn WordBudget.is_spent(self) -> Bool { @words_left <= 0 }
+
+pub fn WordBudget.spend_on_numbers(edit self, numbers: [Integer]) {
+  @words_left -= 1 + numbers.sum(number => max(number.magnitude.limbs.size, 1))
+}
+
+pub fn WordBudget.spend_on(edit self, expressions: [Linear]) {
+  @words_left -= 1
   for expression in expressions {
     @spend_on_numbers(expression.coefficients)
-    @left -= expression.constant.magnitude.limbs.size
+    @words_left -= expression.constant.magnitude.limbs.size
   }
 }
 
+// Counts the estimated work of the search by pairs. The charge that uses it up fails with `Spent`,
+// which ends the whole search.
+pub type PairBudget { work_left: Int }
+
 pub type Spent {}
 
-pub fn Budget.charge(edit self, work: Int) {
-  @left -= work
-  if @is_spent() { fail Spent {} }
+pub fn PairBudget.new(effort: Effort) -> PairBudget {
+  PairBudget.of_work(pair_work_per_effort * effort)
+}
+
+pub fn PairBudget.of_work(work: Int) -> PairBudget { PairBudget { work_left: work } }
+
+pub fn PairBudget.charge(edit self, work: Int) {
+  @work_left -= work
+  if @work_left <= 0 { fail Spent {} }
+}
+
+// Lets a search that counts words draw on what's left, at `rate` units of work for each word.
+pub fn PairBudget.lend_as_words<T>(edit self, rate: Int, search: fn(edit WordBudget) -> T) -> T {
+  lent = @work_left / rate + 1
+  var words = WordBudget { words_left: lent }
+  outcome = search(edit words)
+  @charge(rate * (lent - words.words_left))
+  outcome
 }
 
 // The work of multiplying or dividing by a number, which grows with the square of a long one's
@@ -61,11 +84,11 @@ fn weight_of(expression: Linear) -> Int {
 }
 
 // This is about a unit for each byte, so that the budget limits memory too.
-pub fn Budget.charge_for_keeping(edit self, expressions: [Linear]) {
+pub fn PairBudget.charge_for_keeping(edit self, expressions: [Linear]) {
   @charge(40 * expressions.sum(each => weight_of(each)))
 }
 
-pub fn Budget.charge_for_substituting(edit self, expressions: [Linear], changes: [Linear]) {
+pub fn PairBudget.charge_for_substituting(edit self, expressions: [Linear], changes: [Linear]) {
   for expression in expressions {
     @charge(10 + 2 * weight_of(expression))
     for at, factor in expression.coefficients {
@@ -75,7 +98,7 @@ pub fn Budget.charge_for_substituting(edit self, expressions: [Linear], changes:
 }
 
 // An estimate of the work that it takes the simplex to bound a quantity under some conditions.
-pub fn Budget.charge_for_bounding(edit self, conditions: [Linear], quantity: Linear) {
+pub fn PairBudget.charge_for_bounding(edit self, conditions: [Linear], quantity: Linear) {
   densest =
     conditions.map(each => each.coefficients.count(number => not number.is_zero())).max() else 0
   pivots = 1 + min(densest, conditions.size)
@@ -85,6 +108,6 @@ pub fn Budget.charge_for_bounding(edit self, conditions: [Linear], quantity: Lin
 }
 
 // Some work is charged in advance, so that a search with far too many pairs gives up at once.
-pub fn Budget.charge_for_pairs_of(edit self, branch_count: Size) {
+pub fn PairBudget.charge_for_pairs_of(edit self, branch_count: Size) {
   @charge(300 * branch_count * branch_count)
 }

@@ -4,7 +4,7 @@
 // only a few. So rows keep just the terms that they have, and an equation can be added without
 // starting again. An unknown of either sign is solved for once, and then stays out of the pivots.
 import big { Integer }
-import ./budgets { Budget, weight }
+import ./budgets { PairBudget, weight }
 import ./division { floor_div, gcd }
 import ./linear { whole }
 
@@ -64,14 +64,14 @@ pub fn Cone.term_count(self) -> Int {
 }
 
 // Any multiple of a solution is another, so the unknown may as well be 1. Call this just once.
-pub fn Cone.require_positive(edit self, unknown: Int, edit budget: Budget) {
+pub fn Cone.require_positive(edit self, unknown: Int, edit budget: PairBudget) {
   @require_zero(
     Sum { factors: Map.of_pairs([(unknown, whole(1)), (unit, whole(-1))]) },
     edit budget,
   )
 }
 
-pub fn Cone.require_zero(edit self, take sum: Sum, edit budget: Budget) {
+pub fn Cone.require_zero(edit self, take sum: Sum, edit budget: PairBudget) {
   budget.charge(1 + sum.factors.size)
 
   // No definition depends on an unused unknown, so its own can go first, and stay short.
@@ -123,7 +123,7 @@ fn Cone.first_definition(self, sum: Sum) -> Int? {
 
 // Returns a whole number for each unknown, or none if no numbers meet the requirements. It follows
 // Bland's rule, which always takes the lowest unknown, and so can't go in circles.
-pub fn Cone.solve(edit self, edit budget: Budget) -> List<Integer>? {
+pub fn Cone.solve(edit self, edit budget: PairBudget) -> List<Integer>? {
   while not @is_impossible {
     lowest = @rows.filter_map(row => if row.is_negative() { row.unknown } else { none }).min()
       else return @values(edit budget)
@@ -137,7 +137,7 @@ pub fn Cone.solve(edit self, edit budget: Budget) -> List<Integer>? {
 fn Row.is_negative(self) -> Bool { @sum.sign(unit) == @sum.sign(@unknown) }
 
 // Solves the row for another unknown, and puts that in everywhere else.
-fn Cone.pivot(edit self, row: Size, edit budget: Budget) {
+fn Cone.pivot(edit self, row: Size, edit budget: PairBudget) {
   budget.charge(@rows.size)
   unknown = @cheapest_column(@rows[row].sum, edit budget) else {
     @is_impossible = true
@@ -153,7 +153,7 @@ fn Cone.pivot(edit self, row: Size, edit budget: Budget) {
 
 // Of the unknowns that can cancel the sum's constant, returns the one that adds the least cost. If
 // there's no constant, those of either one sign will do.
-fn Cone.cheapest_column(self, sum: Sum, edit budget: Budget) -> Int? {
+fn Cone.cheapest_column(self, sum: Sum, edit budget: PairBudget) -> Int? {
   sign = if sum.factors.has(unit) { -sum.sign(unit) } else { sum.factors.value_at(0).sign() }
   var best: Int? = none
   for unknown, gain in sum.factors {
@@ -173,7 +173,7 @@ fn Cone.cheapest_column(self, sum: Sum, edit budget: Budget) -> Int? {
 fn Cone.cost_of(self, unknown: Int) -> Integer { @cost.factors.get(unknown) else whole(0) }
 
 // Cancels the row's unknown, which scales the sum by some positive factor.
-fn Sum.eliminate(edit self, row: Row, edit budget: Budget) {
+fn Sum.eliminate(edit self, row: Row, edit budget: PairBudget) {
   own = @factors.get(row.unknown) else return
   other = row.sum.factors[row.unknown]
   shared = gcd(own, other)
@@ -195,7 +195,7 @@ fn Sum.eliminate(edit self, row: Row, edit budget: Budget) {
   @reduce(edit budget)
 }
 
-fn Sum.reduce(edit self, edit budget: Budget) {
+fn Sum.reduce(edit self, edit budget: PairBudget) {
   var divisor = whole(0)
   for _, factor in @factors {
     budget.charge(4 * weight(factor))
@@ -206,7 +206,7 @@ fn Sum.reduce(edit self, edit budget: Budget) {
   for _, edit factor in @factors { factor = floor_div(factor, divisor) }
 }
 
-fn Cone.values(self, edit budget: Budget) -> List<Integer> {
+fn Cone.values(self, edit budget: PairBudget) -> List<Integer> {
   var values = List.filled(@roles.size, whole(0))
   values[unit] = whole(1)
   for row in @rows { row.work_out(edit values, edit budget) }
@@ -215,7 +215,7 @@ fn Cone.values(self, edit budget: Budget) -> List<Integer> {
 }
 
 // Sets the row's unknown from the others. If it would be a fraction, they're all scaled up.
-fn Row.work_out(self, edit values: [Integer], edit budget: Budget) {
+fn Row.work_out(self, edit values: [Integer], edit budget: PairBudget) {
   var rest = whole(0)
   for unknown, factor in @sum.factors {
     if not values[unknown].is_zero() { rest = rest.add(factor.mul(values[unknown])) }

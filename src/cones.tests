@@ -20,7 +20,7 @@ fn is_solvable(equations: [Linear], is_signed: [Bool]) -> Bool {
 
 test "after each equation, it agrees with the plain simplex" (seed: u64) {
   set_time_limit(120s)
-  var draw = Sampler(seed), cone = Cone(), budget = Budget.for_pairs(1), equations = List<Linear>()
+  var draw = Sampler(seed), cone = Cone(), budget = PairBudget(1), equations = List<Linear>()
   width = draw.between(1, 12)
   is_signed = List.filled_by(width, _ => draw.one_in(3))
   unknowns =

@@ -2,7 +2,7 @@
 // numbers that pass every guard on the way and end where they began. The numbers may be of any
 // size.
 import big { Integer }
-import ./budgets { Budget }
+import ./budgets { WordBudget }
 import ./certificates { Cycle, Pass }
 import ./linear { Linear, whole }
 import ./loops { Loop }
@@ -22,7 +22,7 @@ type Path { branches: List<Int>, period: Int, conditions: List<Linear>, values: 
 pub fn search(subject: Loop, usable: [Int], effort: budgets.Effort) -> Outcome {
   width = subject.variables.size
   max_regions = budgets.max_regions(effort)
-  var budget = Budget(effort), longest = 0, has_given_up = false
+  var budget = WordBudget(effort), longest = 0, has_given_up = false
   var paths: List<Path> = [
     Path { branches: [], period: 1, conditions: [], values: linear.identity(width) },
   ]

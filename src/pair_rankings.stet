@@ -5,7 +5,7 @@
 // lead to one another. Each group gets a score that settles some of its pairs, and is split again.
 // Settling a pair only makes the rest easier, so no choice has to be undone.
 import graph
-import ./budgets { Budget }
+import ./budgets { PairBudget }
 import ./cases { Case }
 import ./certificates { Equation, PairProof, PairRanking }
 import ./farkas
@@ -30,7 +30,7 @@ pub table Setback      | is_out_of_budget: Bool {
 type Progress { scores: List<List<Linear>>, doubtful: Set<Int>, waiting: List<List<Pair>> = [] }
 
 // Every list begins with the `shared` scores, which each branch lowers but for the `open` ones.
-pub fn search(subject: Loop, shared: [Linear], open: [Int], edit budget: Budget) -> Outcome {
+pub fn search(subject: Loop, shared: [Linear], open: [Int], edit budget: PairBudget) -> Outcome {
   var progress = Progress { scores: List.filled(subject.branches.size, []), doubtful: Set.of(open) }
   {
     progress.start(subject, open, edit budget)
@@ -49,7 +49,7 @@ pub fn search(subject: Loop, shared: [Linear], open: [Int], edit budget: Budget)
 
 fn Progress.in_doubt(self) -> List<Int> { @doubtful.keys().sorted() }
 
-fn Progress.start(edit self, subject: Loop, open: [Int], edit budget: Budget) {
+fn Progress.start(edit self, subject: Loop, open: [Int], edit budget: PairBudget) {
   // This score falls from an open branch to any other.
   if open.size < subject.branches.size {
     for branch in open { @scores[branch].push(linear.constant(whole(1))) }
@@ -70,7 +70,7 @@ fn Progress.start(edit self, subject: Loop, open: [Int], edit budget: Budget) {
   @split(open, possible, edit budget)
 }
 
-fn case_for(subject: Loop, first: Size, second: Size, edit budget: Budget) -> Case {
+fn case_for(subject: Loop, first: Size, second: Size, edit budget: PairBudget) -> Case {
   pass = subject.branches[first].leading_to(subject.branches[second])
   budget.charge_for_substituting(pass.guard, pass.changes)
 
@@ -81,7 +81,7 @@ fn case_for(subject: Loop, first: Size, second: Size, edit budget: Budget) -> Ca
 }
 
 // The search in whole numbers is slow, so it waits until nothing else is left to try.
-fn Progress.settle_groups(edit self, width: Size, edit budget: Budget) {
+fn Progress.settle_groups(edit self, width: Size, edit budget: PairBudget) {
   var stuck = List<List<Pair>>()
   loop {
     while @waiting.pop() is some(group) {
@@ -100,7 +100,7 @@ fn Progress.settle_groups(edit self, width: Size, edit budget: Budget) {
 }
 
 // Adds a constant that makes the score at least 0 in every pair that it falls and is bounded in.
-fn Progress.add_score(edit self, take group: List<Pair>, score: Score, edit budget: Budget) {
+fn Progress.add_score(edit self, take group: List<Pair>, score: Score, edit budget: PairBudget) {
   branches = branches_of(group)
   var bounds = List<Equation>(), left = List<Pair>()
   for pair in take group {
@@ -118,7 +118,7 @@ fn Progress.add_score(edit self, take group: List<Pair>, score: Score, edit budg
 
 // Sorts the pairs among these branches into groups. The groups are numbered so that a pair that
 // leads from one to another lowers that number, which is then the next score.
-fn Progress.split(edit self, branches: [Int], take open: List<Pair>, edit budget: Budget) {
+fn Progress.split(edit self, branches: [Int], take open: List<Pair>, edit budget: PairBudget) {
   budget.charge(20 * (branches.size + open.size))
   members = graph.strongly_connected_components(
     branches,
@@ -152,7 +152,7 @@ fn ranking_for(
   subject: Loop,
   shared: [Linear],
   own: [List<Linear>],
-  edit budget: Budget,
+  edit budget: PairBudget,
 ) -> PairRanking {
   budget.charge_for_pairs_of(own.size)
   count = own.map(list => list.size).max() else 0

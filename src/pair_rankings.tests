@@ -2,7 +2,7 @@ import ./checker
 import ./loop_text
 import ./rankings
 
-fn outcome_for(branches: Str, edit budget: Budget) -> Outcome {
+fn outcome_for(branches: Str, edit budget: PairBudget) -> Outcome {
   subject = loop_text.parse("variables p, x, y, z {branches}")
   :unranked(open, shared) =
     rankings.search_plainly(subject) else panic("the branches share their scores")
@@ -12,7 +12,7 @@ fn outcome_for(branches: Str, edit budget: Budget) -> Outcome {
 }
 
 fn summary(branches: Str) -> Text {
-  var budget = Budget.for_pairs(1)
+  var budget = PairBudget(1)
   match outcome_for(branches, edit budget) {
     :ranked(_) => "ranked"
     :unranked(doubtful, :no_scores) => "none for {doubtful}"
@@ -57,7 +57,7 @@ test "a score that falls around a circle has to be bounded somewhere on it" {
 test "wherever the budget runs out, the search says so" {
   var work = 0, setbacks = List<Setback>()
   loop {
-    var budget = Budget { left: work }
+    var budget = PairBudget.of_work(work)
     :unranked(doubtful, setback) = outcome_for(inward, edit budget) else break
     expect setback.is_out_of_budget and not doubtful.is_empty()
     setbacks.push(setback)
@@ -81,7 +81,7 @@ test "a score is found that only the rounding of its bound lets through" {
 test "pairs that a program counter rules out cost little, however long their guards are" {
   bounds = List.filled_by(20, at => "x + {at}*y + z > -{at * at}").join(" and ")
   steps = List.filled_by(20, at => "when p = {at}: p' = {at + 1}").join(" ")
-  var budget = Budget { left: 5_000_000 }
+  var budget = PairBudget.of_work(5_000_000)
   branches = "while {bounds} {steps} when p = 20 and x < 9: p' = 21 when p = 21: p' = 0, x' = x + 1"
   expect outcome_for(branches, edit budget) is :ranked(_)
 }

@@ -2,7 +2,7 @@
 // pairs lowers and none raises.
 import big { Integer }
 import random
-import ./budgets { Budget }
+import ./budgets { PairBudget }
 import ./cones { Cone, Sum }
 import ./division { common_divisor, floor_div }
 import ./linear { Linear, whole }
@@ -12,7 +12,7 @@ import ./pairs { Pair, Score }
 type Program { width: Size, cone: Cone = Cone(), unknowns: Map<Int, List<Int>> = Map() }
 
 // As in the search for shared scores, a pair is only added when an answer fails on it.
-pub fn find(width: Size, group: [Pair], edit budget: Budget) -> Score? {
+pub fn find(width: Size, group: [Pair], edit budget: PairBudget) -> Score? {
   var rng = random.new(0), obstacles = Program { width }, unchecked = Deque<Int>()
   for at in rng.sample(List.filled_by(group.size, at => at), group.size) { unchecked.push_back(at) }
   for lowering in rarest_first(group) {
@@ -47,7 +47,7 @@ fn take_raising(
   edit positions: Deque<Int>,
   group: [Pair],
   score: Score,
-  edit budget: Budget,
+  edit budget: PairBudget,
 ) -> Int? {
   for _ in 0..positions.size {
     at = try positions.pop_front()
@@ -58,7 +58,7 @@ fn take_raising(
   none
 }
 
-fn Program.require_fall(edit self, pair: Pair, edit budget: Budget) {
+fn Program.require_fall(edit self, pair: Pair, edit budget: PairBudget) {
   least_drop = @forbid_rise(pair, edit budget)
 
   // Any bound will do, since a constant can lift it.
@@ -68,7 +68,7 @@ fn Program.require_fall(edit self, pair: Pair, edit budget: Budget) {
 }
 
 // Returns an unknown that the score falls by at least.
-fn Program.forbid_rise(edit self, pair: Pair, edit budget: Budget) -> Int {
+fn Program.forbid_rise(edit self, pair: Pair, edit budget: PairBudget) -> Int {
   var drop = @expression_of(pair.first)
   for at, unknown in @unknowns_of(pair.second) {
     drop[at].add(unknown, whole(-1))
@@ -82,7 +82,12 @@ fn Program.forbid_rise(edit self, pair: Pair, edit budget: Budget) -> Int {
 }
 
 // Says that the quantity is a sum of multiples of the conditions, none negative.
-fn Program.equate(edit self, take quantity: List<Sum>, conditions: [Linear], edit budget: Budget) {
+fn Program.equate(
+  edit self,
+  take quantity: List<Sum>,
+  conditions: [Linear],
+  edit budget: PairBudget,
+) {
   for condition in conditions {
     if condition.is_constant() { continue }
     multiple = @cone.new_unsigned()
@@ -114,7 +119,7 @@ fn Program.expression_of(edit self, branch: Int) -> List<Sum> {
   })
 }
 
-fn Program.solve(edit self, edit budget: Budget) -> Score? {
+fn Program.solve(edit self, edit budget: PairBudget) -> Score? {
   values = try @cone.solve(edit budget)
   var divisor = whole(0), score = Score {}
   for _, own in @unknowns {

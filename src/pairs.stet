@@ -1,5 +1,5 @@
 // A pass by one branch that another can follow, and what a score does in it.
-import ./budgets { Budget }
+import ./budgets { PairBudget }
 import ./certificates { Equation }
 import ./farkas
 import ./linear { Linear }
@@ -13,13 +13,13 @@ pub data Score { of_branch: Map<Int, Linear> = Map() }
 
 pub fn Score.at(self, branch: Int) -> Linear { @of_branch.get(branch) else linear.zero() }
 
-pub fn Pair.drop_in(self, score: Score, edit budget: Budget) -> Linear {
+pub fn Pair.drop_in(self, score: Score, edit budget: PairBudget) -> Linear {
   (before, after) = (score.at(@first), score.at(@second))
   budget.charge_for_substituting([after], @changes)
   before.drop_to(after, @changes)
 }
 
-pub fn Pair.drops_by(self, score: Score, least: u8, edit budget: Budget) -> Bool {
+pub fn Pair.drops_by(self, score: Score, least: u8, edit budget: PairBudget) -> Bool {
   drop = @drop_in(score, edit budget)
   if drop.is_constant() { return drop.constant.compare(linear.whole(least)) >= 0 }
   budget.charge_for_bounding(@guard, drop)
@@ -27,7 +27,7 @@ pub fn Pair.drops_by(self, score: Score, least: u8, edit budget: Budget) -> Bool
 }
 
 // If the score falls in this pair and is bounded there, returns the equation for that bound.
-pub fn Pair.falling_bound(self, score: Score, edit budget: Budget) -> Equation? {
+pub fn Pair.falling_bound(self, score: Score, edit budget: PairBudget) -> Equation? {
   if not @drops_by(score, 1, edit budget) { return none }
   before = score.at(@first)
   budget.charge_for_bounding(@guard, before)

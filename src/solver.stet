@@ -1,5 +1,5 @@
 // Runs the searches, and has the checker judge what they find, as the text that will be printed.
-import ./budgets { Budget, Effort }
+import ./budgets { PairBudget, Effort }
 import ./certificate_text
 import ./certificates { Certificate }
 import ./cycles
@@ -81,7 +81,7 @@ fn follow_up(subject: Loop, scored: rankings.Outcome, effort: Effort) -> Finding
 
   if walks.search(subject, open, effort) is some(cycle) { return :proposal(:endless(cycle)) }
 
-  var budget = Budget.for_pairs(effort)
+  var budget = PairBudget(effort)
   match pair_rankings.search(subject, shared, open, edit budget) {
     :ranked(ranking) => :proposal(:stops_by_pairs(ranking))
     :unranked(branches, setback) => :nothing(Doubt { branches, longest_cycle, setback })

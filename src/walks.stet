@@ -3,7 +3,7 @@
 // lead to.
 import big { Integer }
 import graph { Graph }
-import ./budgets { Budget, Effort }
+import ./budgets { WordBudget, Effort }
 import ./certificates { Cycle, Pass }
 import ./loops { Loop }
 import ./whole_points
@@ -16,7 +16,7 @@ type States { list: List<Values> = [], numbers: Map<Values, Int> = Map() }
 // Uses only the branches at these positions. It starts from small values that meet each guard, and
 // follows every choice breadth first, so that a run that goes on forever doesn't starve the others.
 pub fn search(subject: Loop, usable: [Int], effort: Effort) -> Cycle? {
-  var budget = Budget(effort), states = States {}
+  var budget = WordBudget(effort), states = States {}
   for position in usable {
     guard = subject.branches[position].guard
     if whole_points.find(subject.variables.size, guard, budgets.max_regions(effort), edit budget)

@@ -1,7 +1,7 @@
 // Finds whole numbers that meet linear conditions. Equations are solved exactly, by changing the
 // variables as Euclid's algorithm does, and what's left is searched by branch and bound.
 import big { Integer }
-import ./budgets { Budget }
+import ./budgets { WordBudget }
 import ./division { floor_div, rounded }
 import ./linear { Linear, whole }
 import ./simplex
@@ -17,14 +17,19 @@ type Region { conditions: List<Linear>, variables: List<Linear> }
 type Split = variable | face
 
 // An unbounded region can be split without end, so each way examines at most `max_regions`.
-pub fn find(width: Size, conditions: [Linear], max_regions: Int, edit budget: Budget) -> Outcome {
+pub fn find(
+  width: Size,
+  conditions: [Linear],
+  max_regions: Int,
+  edit budget: WordBudget,
+) -> Outcome {
   outcome = search(Region(width, conditions), :variable, max_regions, edit budget)
   if outcome is not :gave_up { return outcome }
   search(Region(width, conditions), :face, max_regions, edit budget)
 }
 
 // Whether the conditions are seen to be impossible without any splitting.
-pub fn is_plainly_impossible(width: Size, conditions: [Linear], edit budget: Budget) -> Bool {
+pub fn is_plainly_impossible(width: Size, conditions: [Linear], edit budget: WordBudget) -> Bool {
   search(Region(width, conditions), :variable, 1, edit budget) is :impossible
 }
 
@@ -32,7 +37,7 @@ fn Region.new(width: Size, conditions: [Linear]) -> Region {
   Region { conditions, variables: linear.identity(width) }
 }
 
-fn search(take start: Region, split: Split, max_regions: Int, edit budget: Budget) -> Outcome {
+fn search(take start: Region, split: Split, max_regions: Int, edit budget: WordBudget) -> Outcome {
   width = start.variables.size
   var waiting = Deque<Region>()
   waiting.push_back(start)

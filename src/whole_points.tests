@@ -2,7 +2,7 @@ import ./loop_text
 
 fn outcome_for(guard: Str) -> Outcome {
   branch = loop_text.parse("variables x, y when {guard}: skip").branches[0]
-  var budget = Budget(5)
+  var budget = WordBudget(5)
   outcome = find(2, branch.guard, 1000, edit budget)
   if outcome is :found(values) { expect branch.allows(values) }
   outcome

@@ -4,7 +4,7 @@
 // conditions that isn't whole. A multiple of such a score may not do, so this solves for whole
 // numbers. It adds a condition on them for each corner or direction where an answer fails.
 import big { Integer }
-import ./budgets { Budget }
+import ./budgets { PairBudget }
 import ./division { rounded }
 import ./farkas
 import ./linear { Linear, whole }
@@ -17,7 +17,7 @@ import ./whole_points { smallest_fractions }
 type Unknowns { width: Size, branches: List<Int> }
 
 // Finds a score that one of the pairs lowers and none raises, given that the lemma found none.
-pub fn find(width: Size, group: [Pair], edit budget: Budget) -> Score? {
+pub fn find(width: Size, group: [Pair], edit budget: PairBudget) -> Score? {
   if is_plainly_hopeless(width, group, edit budget) { return none }
   unknowns = Unknowns { width, branches: pairs.branches_of(group) }
   var obstacles = List<Linear>()
@@ -44,7 +44,7 @@ pub fn find(width: Size, group: [Pair], edit budget: Budget) -> Score? {
 
 // The lemma misses nothing where all the corners are whole, and it's far quicker. So it's tried on
 // such a part of each pair.
-fn is_plainly_hopeless(width: Size, group: [Pair], edit budget: Budget) -> Bool {
+fn is_plainly_hopeless(width: Size, group: [Pair], edit budget: PairBudget) -> Bool {
   var parts = copy group, is_narrowed = false
   for edit pair in parts {
     if has_whole_corners(width, pair.guard) { continue }
@@ -81,7 +81,7 @@ pub fn has_whole_corners(width: Size, conditions: [Linear]) -> Bool {
   })
 }
 
-fn Unknowns.solve(self, conditions: [Linear], edit budget: Budget) -> Score? {
+fn Unknowns.solve(self, conditions: [Linear], edit budget: PairBudget) -> Score? {
   numbers = try whole_numbers(@branches.size * (@width + 1), conditions, edit budget)
   var score = Score {}
   for at, own in numbers.chunks(@width + 1) {
@@ -91,7 +91,7 @@ fn Unknowns.solve(self, conditions: [Linear], edit budget: Budget) -> Score? {
   score
 }
 
-fn whole_numbers(count: Size, conditions: [Linear], edit budget: Budget) -> List<Integer>? {
+fn whole_numbers(count: Size, conditions: [Linear], edit budget: PairBudget) -> List<Integer>? {
   // Usually a multiple of the smallest fractions will do.
   budget.charge(budgets.work_per_word(count, conditions) * count * (1 + conditions.size))
   scaled = (try smallest_fractions(count, conditions)).numerators
@@ -107,20 +107,18 @@ fn whole_numbers(count: Size, conditions: [Linear], edit budget: Budget) -> List
   }
 }
 
-// That search counts only the words of its regions, so it gets the budget at a rate of exchange.
 fn whole_point(
   width: Size,
   conditions: [Linear],
   max_regions: Int,
-  edit budget: Budget,
+  edit budget: PairBudget,
 ) -> whole_points.Outcome {
   rate = budgets.work_per_word(width, conditions)
   budget.charge(rate * width * conditions.size)
-  allowed = budget.left / rate + 1
-  var words = Budget { left: allowed }
-  outcome = whole_points.find(width, conditions, max_regions, edit words)
-  budget.charge(rate * (allowed - words.left))
-  outcome
+  budget.lend_as_words(
+    rate,
+    (edit words) => whole_points.find(width, conditions, max_regions, edit words),
+  )
 }
 
 // The score drops by less than `least` somewhere in the pair. This asks for enough there.
@@ -129,7 +127,7 @@ fn Unknowns.drop_condition(
   pair: Pair,
   score: Score,
   least: u8,
-  edit budget: Budget,
+  edit budget: PairBudget,
 ) -> Linear {
   found = pair.drop_in(score, edit budget)
   var before = lowest(@width, pair.guard, found, edit budget)
@@ -161,7 +159,12 @@ fn Unknowns.value_at(self, branch: Int, point: Solution) -> Linear {
 
 // The point where a quantity is least, given that it gets below 1. If it falls without limit, this
 // returns a direction in which it does, with a denominator of 0.
-fn lowest(width: Size, conditions: [Linear], quantity: Linear, edit budget: Budget) -> Solution {
+fn lowest(
+  width: Size,
+  conditions: [Linear],
+  quantity: Linear,
+  edit budget: PairBudget,
+) -> Solution {
   budget.charge_for_bounding(conditions, quantity)
   if farkas.best_bound(conditions, quantity, 1) is some(bound) {
     at_bound = linear.constant(bound.sum.constant).minus(quantity.times(bound.scale))

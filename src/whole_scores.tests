@@ -21,14 +21,14 @@ fn any_pair(edit draw: Sampler) -> Pair {
 }
 
 fn settles_one(score: Score, group: [Pair]) -> Bool {
-  var budget = Budget.for_pairs(1)
+  var budget = PairBudget(1)
   group.all(pair => pair.drops_by(score, 0, edit budget))
     and group.any(pair => pair.falling_bound(score, edit budget) is not none)
 }
 
 test "the two searches together do as well as trying every small score" (seed: u64) {
   set_time_limit(120s)
-  var draw = Sampler(seed), budget = Budget.for_pairs(1)
+  var draw = Sampler(seed), budget = PairBudget(1)
   group = List.filled_by(3, _ => any_pair(edit draw))
   if (pair_scores.find(3, group, edit budget) else find(3, group, edit budget)) is some(score) {
     expect settles_one(score, group)

@@ -7,6 +7,7 @@ import ./certificates {
 }
 import ./linear { Linear, whole }
 import ./loops { Branch, Loop }
+import ./misleading
 import ./syntax { expression_text, read_expression }
 import ./tokens { eat_keyword, eat_token, expect_keyword, expect_token, next_byte, next_offset }
 
@@ -112,6 +113,7 @@ fn values_text(variables: [Text], values: [Integer]) -> Text {
 
 // The loop supplies the names that the certificate may use.
 pub fn parse(subject: Loop, text: Str) -> Certificate {
+  misleading.refuse_in_certificate(text)
   var input = tokens.scanner(text)
   certificate: Certificate = if eat_keyword(edit input, "stops") {
     if is_by_pairs(input) {

@@ -3,6 +3,7 @@ import scan { Scanner }
 import ./grammar { Change, Truth }
 import ./linear { Linear, State, whole }
 import ./loops { Branch, Loop, all_hold }
+import ./misleading
 import ./syntax { read_expression }
 import ./tokens {
   eat_keyword, eat_token, expect_keyword, expect_token, next_byte, next_offset, unread,
@@ -23,8 +24,8 @@ table Comparison | symbol: Str {
 pub fn parse(text: Str) -> Loop {
   claim if succeeds { grammar.describes(text, result) }
 
+  misleading.refuse_in_loop(text)
   var input = tokens.scanner(text)
-  tokens.refuse_misleading(text)
   variables = read_variables(edit input)
   spec body = unread(input)
   shared_guard = if eat_keyword(edit input, "while") {

@@ -65,6 +65,13 @@ test "a comment may end with any character but a control code that isn't a tab o
   }
 }
 
+// A hidden line is reported first, and then a misleading form, even if other mistakes come before.
+expect with_x_and_y("when x > 010: skip\n# a\rwhen x < 0: skip\n")
+  == "3:4: a comment's line must end with LF or CR LF"
+
+expect with_x_and_y("when z > 0: skip\nwhen x > 0: x' = --x\n")
+  .starts_with("3:18: in place of `--`")
+
 // These hide nothing.
 expect with_x_and_y("when x >= 0: skip\rwhen y >= 0: skip # last\r") == "x -> x, y; y -> x, y"
 expect with_x_and_y("# naïve … \r\r\nwhen true: skip #") == " -> x, y"

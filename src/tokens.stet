@@ -7,73 +7,15 @@ import ./grammar { first_word, from_token, past }
 
 const blanks = ascii_set(" \t\n\u{c}\r")
 const digits = ascii_set("0123456789")
-const name_bytes = ascii_set_where(c => c is 'a'..='z' | 'A'..='Z' | '0'..='9' | '_')
+pub const name_bytes = ascii_set_where(c => c is 'a'..='z' | 'A'..='Z' | '0'..='9' | '_')
 
 // What's left to read, from its first token on.
 pub spec fn unread(input: Scanner) -> [u8] { from_token(input.rest) }
 
 pub fn scanner(text: Str) -> Scanner {
-  claim if succeeds { unread(result) == from_token(text) }
+  claim unread(result) == from_token(text)
 
-  check_comments(text)
   scan.new(text)
-}
-
-// A comment runs to the next LF, but some editors also start a new line at these characters. What
-// follows one would look like a branch to some readers, and like more comment to others.
-fn check_comments(text: Str) {
-  var input = scan.new(text)
-  while not input.is_at_end() {
-    _ = input.eat_until('#')
-    _ = input.eat_chars_while(c => c is not '\n'..='\r' | '\u{85}' | '\u{2028}' | '\u{2029}')
-    line_end = input.offset()
-    if not input.eat_until('\n').is_blank() {
-      fail input.error_at(line_end, "a comment's line must end with LF or CR LF")
-    }
-  }
-}
-
-// Refuses what a person could take for another loop than the one that's read. A certificate may
-// have these forms, since the checker verifies it however it's read.
-pub fn refuse_misleading(text: Str) {
-  claim fails == any at in 0..text.size { grammar.misleads_at(text, at) }
-
-  input = scan.new(text)
-  var is_comment = false, follows_word = false
-  for at, byte in text.bytes {
-    invariant is_comment == grammar.is_in_comment(text, at)
-    invariant follows_word == (at > 0 and (name_bytes.has(text[at - 1]) or text[at - 1] == '.'))
-
-    next = text.get(at + 1)
-    if is_comment {
-      if control_code(byte, next) is some(code) {
-        name = "U+{Int(code).hex(4).upper_ascii()}"
-        fail input.error_at(
-          at,
-          "a comment can't hold the control character {name}: remove it, or write a space",
-        )
-      }
-
-      is_comment = byte != '\n'
-    } else if byte == '-' and next == '-' {
-      fail input.error_at(
-        at,
-        "in place of `--`, write x - 1 to count down, or -(-x) to negate twice",
-      )
-    } else if byte == '0' and next is some('0'..='9') and not follows_word {
-      fail input.error_at(at, "write this number in decimal, without a leading 0")
-    } else {
-      is_comment = byte == '#'
-    }
-
-    follows_word = name_bytes.has(byte) or byte == '.'
-  }
-}
-
-// The control character that starts with these bytes of UTF-8, unless it's a tab or a line break.
-fn control_code(byte: u8, next: u8?) -> u8? {
-  if byte is 0x00..=0x08 | 0x0e..=0x1f | 0x7f { return byte }
-  if byte == 0xc2 and next is some(0x80..=0x84 | 0x86..=0x9f) { next } else { none }
 }
 
 // Moves to the next token, and returns its first byte.

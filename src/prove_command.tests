@@ -1,0 +1,95 @@
+// What `prove` prints, without `--short`.
+import server/scenarios { CommandResult }
+import ./commands { accepted, accepted_cycle, checked, proved, with_tool }
+import ./known_loops { countdown, countdown_certificate, flip, flip_certificate, inward }
+
+with scenarios
+
+// Certificates
+
+test "prove prints a certificate" {
+  with_tool(() => {
+    expect proved(countdown) == CommandResult { stdout: countdown_certificate }
+    expect proved(flip) == CommandResult { exit_code: 1, stdout: flip_certificate }
+  })
+}
+
+test "prove gives each branch its own scores where they can't share any" {
+  flag = "variables d, x, n while 0 < x < n when d > 0: x' = x + 1 when d <= 0: x' = x - 1"
+  nested = """
+    variables p, i, j, n
+    when p = 0 and i < n: p' = 1
+    when p = 1: p' = 2, j' = 0
+    when p = 2 and j < i: p' = 3
+    when p = 3: p' = 2, j' = j + 1
+    when p = 2 and j >= i: p' = 0, i' = i + 1
+    """
+  with_tool(() => {
+    for source in [inward, flag, nested] {
+      report = proved(source)
+      expect report.exit_code == 0 and report.stdout.starts_with("stops\n\nbranch 1 has score1 = ")
+      expect checked(source, report.stdout) == accepted()
+    }
+  })
+}
+
+test "a long cycle is printed in full, and checks" {
+  with_tool(() => {
+    clock = "variables s when s < 3599: s' = s + 1 when s = 3599: s' = 0"
+    report = proved(clock)
+    expect report.exit_code == 1
+    expect checked(clock, report.stdout) == accepted_cycle("3,600 passes")
+  })
+}
+
+// Unknown
+
+test "a loop that has no score and no cycle is unknown, whether it stops or not" {
+  (source, longest) =
+    each(("when x > 0: x' = x + 1", 254), ("when x > 0: x' = x + y, y' = y - 1", 220))
+  stdout = """
+    unknown
+
+    No score was found for branch 1.
+    No repeating state was found, in cycles of up to {longest} passes or in sample runs.
+    This shows neither that the loop stops nor that it's endless.
+
+    """
+  with_tool(() => {
+    expect proved("variables x, y {source}") == CommandResult { exit_code: 3, stdout }
+  })
+}
+
+test "unknown names only the branches that are in doubt" {
+  source = """
+    variables p, x, y
+    when p = 0 and x < y: x' = x + 1
+    when p = 0 and x >= y: p' = 1
+    when p = 1: x' = x - 1
+    """
+  with_tool(() => {
+    report = proved(source)
+    expect report.exit_code == 3 and not report.stdout.contains("--effort")
+    expect report.stdout.lines()[2] == "No score was found for branch 3."
+  })
+}
+
+test "a search that gives up rules out no cycles, and more effort takes it further" {
+  set_time_limit(120s)
+  sliver = """
+    variables x, y
+    when 940*x + 1101*y >= 6 and 804*x + 943*y <= 8 and x + y <= 6: skip
+    """
+  stdout = """
+    unknown
+
+    No score was found for branch 1.
+    No repeating state was found, but the search gave up even on cycles of 1 pass.
+    This shows neither that the loop stops nor that it's endless.
+
+    """
+  with_tool(() => {
+    expect proved(sliver, "--effort 10").exit_code == 1
+    expect proved(sliver) == CommandResult { exit_code: 3, stdout }
+  })
+}

@@ -17,6 +17,13 @@ test "check accepts a right certificate of either kind" {
   })
 }
 
+test "a cycle needn't be the one that prove prints" {
+  cycle = "endless\n\nstart x = 2\nbranch 1 gives x = -1\nbranch 2 gives x = 2\n"
+  with_tool(() => {
+    expect checked(overshoot, cycle) == accepted_cycle("2 passes")
+  })
+}
+
 test "check says what's wrong with a certificate" {
   with_tool(() => {
     expect checked(flip, countdown_certificate)

@@ -1,7 +1,7 @@
 // The command line, and the input that both commands refuse. commands.tests lists the other
 // subjects.
 import server/scenarios { CommandResult, run_command }
-import ./commands { accepted, checked, proved, refused, with_tool }
+import ./commands { accepted, checked, proved, refused, rejected, with_tool }
 import ./known_loops { countdown, countdown_certificate, flip }
 
 with scenarios
@@ -77,6 +77,13 @@ test "a comment can't hide a branch behind a terminal's control code" {
       "{place}: a comment can't hold the control character U+{code}: remove it, or write a space",
     )
   )
+}
+
+test "a certificate's comment can't hide a line either" {
+  with_tool(() => {
+    expect checked(countdown, "stops # a\rscore1 = x\n")
+      == rejected("line 1, column 10: a comment's line must end with LF or CR LF")
+  })
 }
 
 test "comments, certificates and look-alikes may still have those forms" {

@@ -14,6 +14,85 @@ test "prove prints a certificate" {
   })
 }
 
+test "a condition that only holds for whole numbers is added with `let`" {
+  stdout = """
+    stops
+
+    score1 = x
+
+    branch 1 lowers score1
+      # c1 = x - 1 >= 0
+      # c2 = 2*y - 1 >= 0
+      let c3 = y - 1
+      2*c3 = c2 - 1
+      drop1 = 2*c3 + 1
+      score1 = c1 + 1
+
+    """
+  with_tool(() => {
+    expect proved("variables x, y\nwhen x > 0 and 2*y >= 1: x' = x - 2*y + 1\n")
+      == CommandResult { stdout }
+  })
+}
+
+test "a ninth variable starts the search by parts, which tries an outer loop first" {
+  branches = """
+    when a > 0: a' = a - 1
+    when b > 0: b' = b - 1, c' = d
+    when c > 0: c' = c - 1
+    """
+  plain = """
+    stops
+
+    score1 = a
+    score2 = b
+    score3 = c
+
+    branch 1 lowers score1
+      # c1 = a - 1 >= 0
+      drop1 = 1
+      score1 = c1 + 1
+
+    branch 2 lowers score2
+      # c1 = b - 1 >= 0
+      drop1 = 0
+      drop2 = 1
+      score2 = c1 + 1
+    """
+  by_parts = """
+    stops
+
+    score1 = b
+    score2 = a
+    score3 = c
+
+    branch 1 lowers score2
+      # c1 = a - 1 >= 0
+      drop1 = 0
+      drop2 = 1
+      score2 = c1 + 1
+
+    branch 2 lowers score1
+      # c1 = b - 1 >= 0
+      drop1 = 1
+      score1 = c1 + 1
+    """
+  ending = """
+    branch 3 lowers score3
+      # c1 = c - 1 >= 0
+      drop1 = 0
+      drop2 = 0
+      drop3 = 1
+      score3 = c1 + 1
+    """
+  with_tool(() => {
+    expect proved("variables a, b, c, d, e, f, g, h\n{branches}")
+      == CommandResult { stdout: "{plain}\n\n{ending}\n" }
+    expect proved("variables a, b, c, d, e, f, g, h, i\n{branches}")
+      == CommandResult { stdout: "{by_parts}\n\n{ending}\n" }
+  })
+}
+
 test "prove gives each branch its own scores where they can't share any" {
   flag = "variables d, x, n while 0 < x < n when d > 0: x' = x + 1 when d <= 0: x' = x - 1"
   nested = """
@@ -67,10 +146,16 @@ test "unknown names only the branches that are in doubt" {
     when p = 0 and x >= y: p' = 1
     when p = 1: x' = x - 1
     """
+  stdout = """
+    unknown
+
+    No score was found for branch 3.
+    No repeating state was found, in cycles of up to 98 passes or in sample runs.
+    This shows neither that the loop stops nor that it's endless.
+
+    """
   with_tool(() => {
-    report = proved(source)
-    expect report.exit_code == 3 and not report.stdout.contains("--effort")
-    expect report.stdout.lines()[2] == "No score was found for branch 3."
+    expect proved(source) == CommandResult { exit_code: 3, stdout }
   })
 }
 

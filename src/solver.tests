@@ -1,123 +1,43 @@
-// These tests go from a loop's text to its verdict. Small loops are compared with a plain model,
-// which runs them on Ints from every point of a box. Larger ones have their answers planted.
+// These tests go from a loop's text to its verdict. Small loops are compared with running them
+// (small_loops.tests). Larger ones have their answers planted (planted.tests).
 import ./audits
 import ./loop_text
 import ./models
 import ./planted
 import ./samples { Sampler }
+import ./small_loops { SmallLoop, Sum }
 
-type Small = Int where -2 <= it <= 2
-type Point = (Int, Int)
+fn parsed(small: SmallLoop) -> Loop { loop_text.parse("variables x, y\n{small.source()}") }
 
-// a*x + b*y + c
-type Sum { a: Small, b: Small, c: Small }
-
-table Sign | symbol: Str {
-  above    | ">"
-  at_least | ">="
-  below    | "<"
-  at_most  | "<="
-  equal    | "="
-}
-
-type Test { sum: Sum, sign: Sign }
-
-// Each variable has its sum added to it.
-type Rule { first: Test, second: Test?, x_change: Sum, y_change: Sum }
-type Model { first: Rule, second: Rule?, third: Rule? }
-
-fn Sum.source(self) -> Text { "{@a}*x + {@b}*y + {@c}" }
-fn Test.source(self) -> Text { "{@sum.source()} {@sign.symbol} 0" }
-
-fn Rule.source(self) -> Text {
-  guard = @first.source() + if @second is some(test) { " and {test.source()}" } else { "" }
-  "when {guard}: x' = x + {@x_change.source()}, y' = y + {@y_change.source()}"
-}
-
-fn Model.rules(self) -> List<Rule> { [some(@first), @second, @third].filter_map(rule => rule) }
-
-fn Model.parsed(self) -> Loop {
-  loop_text.parse("variables x, y\n" + @rules().map(rule => rule.source()).join("\n"))
-}
-
-fn Sum.at(self, point: Point) -> Int { @a * point.0 + @b * point.1 + @c }
-
-fn Test.holds(self, point: Point) -> Bool {
-  value = @sum.at(point)
-  match @sign {
-    :above => value > 0
-    :at_least => value >= 0
-    :below => value < 0
-    :at_most => value <= 0
-    :equal => value == 0
-  }
-}
-
-fn Model.successors(self, point: Point) -> List<Point> {
-  var next = List<Point>()
-  for rule in @rules() {
-    if not rule.first.holds(point) { continue }
-    if rule.second is some(test) and not test.holds(point) { continue }
-    next.push((point.0 + rule.x_change.at(point), point.1 + rule.y_change.at(point)))
-  }
-
-  next
-}
-
-// Throws out the points that lead only out of the box, until none or a cycle is left.
-fn Model.cycles_in_box(self) -> Bool {
-  var points = List.filled_by(121, at => (at / 11 - 5, at % 11 - 5))
-  loop {
-    kept = points.filter(point => @successors(point).any(next => points.has(next)))
-    if kept.size == points.size { return not kept.is_empty() }
-    points = kept
-  }
-}
-
-// Reads the states out of a cycle's lines, without the certificate's own reader.
-fn Model.repeats_as_in(self, text: Str) -> Bool {
-  points = text.lines().filter_map(line => {
-    (x, y) = (try line.cut_text("x = ").1).cut_text(", y = ")
-    (try x.to_int(), try (try y).to_int())
-  })
-
-  for at in 1..points.size {
-    if not @successors(points[at - 1]).has(points[at]) { return false }
-  }
-
-  points.size >= 2 and points.first() == points.last()
-}
-
-test "a verdict agrees with running the loop" (model: Model) {
+test "a verdict agrees with running the loop" (small: SmallLoop) {
   set_time_limit(120s)
-  report = solve(model.parsed(), 1)
+  report = solve(parsed(small), 1)
   if report.verdict == :endless {
-    expect model.repeats_as_in(report.text)
+    expect small.repeats_as_in(report.text)
   } else {
-    expect not model.cycles_in_box()
+    expect not small.cycles_in_box()
   }
 }
 
-test "a loop in many variables gets any verdict that the plain search leads to" (model: Model) {
+test "a loop in many variables gets any verdict that the plain search leads to" (small: SmallLoop) {
   set_time_limit(120s)
   unused = List.filled_by(few_variables, at => "unused{at}").join(", ")
-  rules = model.rules().map(rule => rule.source()).join(" ")
-  subject = loop_text.parse("variables x, y, {unused} {rules}")
+  subject = loop_text.parse("variables x, y, {unused} {small.source()}")
   if follow_up(subject, rankings.search_plainly(subject), 1) is :proposal(certificate) {
     expect solve(subject, 1).verdict == certified(subject, certificate).verdict
   }
 }
 
 test "a certificate passes for a changed loop only if it's still true" (
-  model: Model,
+  small: SmallLoop,
   change: Sum,
   in_guard: Bool,
 ) {
   set_time_limit(120s)
-  text = solve(model.parsed(), 1).text
-  var changed = model
+  text = solve(parsed(small), 1).text
+  var changed = small
   if in_guard { changed.first.first.sum = change } else { changed.first.x_change = change }
-  match verdicts.judge(changed.parsed(), text).verdict {
+  match verdicts.judge(parsed(changed), text).verdict {
     :stops => expect not changed.cycles_in_box()
     :endless => expect changed.repeats_as_in(text)
     :rejected => {}
@@ -268,10 +188,10 @@ test "a pair is left out even if it takes rounding, or three conditions, to rule
   expect_shortened(subject)
 }
 
-test "the closing line alone passes only if no pass can follow another" (model: Model) {
-  if verdicts.judge(model.parsed(), "stops other pairs never run").verdict == :rejected { return }
+test "the closing line alone passes only if no pass can follow another" (small: SmallLoop) {
+  if verdicts.judge(parsed(small), "stops other pairs never run").verdict == :rejected { return }
   for at in 0..121 {
-    expect model.successors((at / 11 - 5, at % 11 - 5))
-      .all(next => model.successors(next).is_empty())
+    expect small.successors((at / 11 - 5, at % 11 - 5))
+      .all(next => small.successors(next).is_empty())
   }
 }

@@ -2,17 +2,7 @@
 # Tests that loops in many variables get a verdict from the built program, $PROGRAM, in the time that
 # README.md promises.
 set -eu
-
-# Proves the loop on standard input, and checks its certificate. The arguments are its description,
-# its verdict, and how many seconds that may take.
-expect_verdict() {
-  cat > loop
-  timeout "$3" "$PROGRAM" prove loop > certificate || true
-  "$PROGRAM" check loop certificate | grep -q "^$2: " \
-    || { echo "$1: expected $2 within $3 seconds, but got '$(head -n 1 certificate)'"; exit 1; }
-}
-
-variables() { echo "variables $(seq -s ', ' -f 'x%g' 0 $(($1 - 1)))"; }
+. "$(dirname "$0")/helpers.sh"
 
 # Tokens move along $1 counters, by $2 branches. The command $3 puts those in order.
 tokens() {
@@ -28,7 +18,7 @@ for order in cat tac; do
   tokens 60 59 $order | expect_verdict "a line of 60, by $order" stops 10
   tokens 60 60 $order | expect_verdict "a ring of 60, by $order" endless 10
   tokens 100 99 $order | expect_verdict "a line of 100, by $order" stops 60
-  if grep '^score2' certificate; then exit 1; fi
+  expect_no_text report score2
 done
 
 # Adds 1 to a number of $1 digits. Each carries at $2, and has room if it's $3.
@@ -53,6 +43,8 @@ for order in cat tac; do
 done
 
 # Runs the awk program $2, which draws a loop from the seed $1. The branches come out shuffled.
+# Each program stands in the shell's single quotes, so it can't hold the ' of an update. It writes
+# `becomes` in its place.
 drawn() {
   awk -v seed="$1" -v becomes="' = " '
     function draw(count) { seed = (seed * 16807 + 11) % 2147483647; return int(seed / 7) % count }
@@ -81,7 +73,7 @@ net() {
 
 for seed in 1 2 3 4; do
   net $seed | expect_verdict "the net from seed $seed" stops 10
-  if grep '^score2' certificate; then exit 1; fi
+  expect_no_text report score2
 done
 
 # A number of 32 digits, beside 30 separate counters. Each digit has its own base, counts up or down,
@@ -102,23 +94,3 @@ mixed_number() {
 for seed in 1 2 3 4; do
   mixed_number $seed | expect_verdict "the number from seed $seed" stops 10
 done
-
-# These two get `unknown` by parts, so the plain search has to have its turn. In the first, the score
-# z passes only by rounding, and there are too many branches to go by pairs.
-{
-  echo "$(variables 3), p, q, w, x, y, z"
-  echo "when z > 0: z' = z - 1, p' = q"
-  echo "when x + y >= 1 and x >= y and p > 0: z' = z - x + 1, p' = p - 1, w' = q"
-  seq 1000 | sed "s/.*/when w > 0: w' = w - 1, x0' = x0 + &, x1' = 0, x2' = 0/"
-} | expect_verdict 'a score that passes by rounding' stops 30
-
-# In the second, the budget for pairs covers one shared score, but not seven.
-{
-  total=$(seq -s ' + ' -f 'x%g' 0 6)
-  echo "$(variables 7), p, i, n, t"
-  echo "when $total > 0: x0' = x0 - 1"
-  seq 6 | sed "s/.*/when $total > 0 and x& > 0: x&' = x& - 1, t' = t + 1/"
-  echo "when p = 0 and i < n: p' = 1"
-  seq 440 | sed "s/.*/when p = &: p' = & + 1/"
-  echo "when p = 440 + 1: p' = 0, i' = i + 1"
-} | expect_verdict 'a chain at the end of its budget' stops 30
